@@ -1,0 +1,22 @@
+# Notes
+
+## Open questions about the spec
+- **When has the reader escaped?** The spec doesn't say. Here the exit is a gap in the outer wall,
+  and stepping through it takes a turn and ends the game. So the slime still gets its two steps
+  while the reader stands beside the gap.
+- **What is a pocket?** Here it's a square with walls on three sides, counting the outer wall. The
+  slime is trapped there if it can't move at all for a whole turn. The spec only says to seek mazes
+  that need this, and the program gives out no others.
+- **Which shortest route?** There may be several. A maze is rejected if any one of them succeeds.
+- **How large may a maze be?** The spec gives no sizes, but coins have to fit on the squares of one
+  printed page. So each side has at most 10 squares. It has at least 4, to leave room for a lure.
+
+## Rules that must always hold
+1. The slime does just what the printed rule says, so I never have to choose for it.
+2. If I follow the key, I get out. I never cross a wall, and never share a square with the slime,
+   not even between its two steps.
+3. Nobody can get out in fewer turns than the key.
+4. I can't win by simply walking a shortest route to the exit, whichever one I pick.
+5. I can't win without trapping the slime in a pocket.
+6. The page and the key show the very maze that was solved, and the key shows both routes in full.
+7. The same seed and options give me the same maze again, so I can print its key later.
