@@ -1,0 +1,101 @@
+// The rules of play: the reader steps or pauses, and then the slime takes two steps.
+import ./maze { Direction, Maze, Square }
+
+// Where the two coins are.
+pub data Position { reader: Square, slime: Square }
+
+pub type Move = step(Direction) | pause
+pub const all_moves: List<Move> = [:step(:left), :step(:right), :step(:up), :step(:down), :pause]
+
+pub type Outcome = continues(Position) | escaped | caught | forbidden
+
+// The slime's habit, as the page words it, written without the code's helpers.
+pub spec fn follows_habit(maze: Maze, from: Square, reader: Square, to: Square) -> Bool {
+  if reader.column < from.column and not maze.has_wall(from, :left) {
+    to.column == from.column - 1 and to.row == from.row
+  } else if reader.column > from.column and not maze.has_wall(from, :right) {
+    to.column == from.column + 1 and to.row == from.row
+  } else if reader.row < from.row and not maze.has_wall(from, :up) {
+    to.column == from.column and to.row == from.row - 1
+  } else if reader.row > from.row and not maze.has_wall(from, :down) {
+    to.column == from.column and to.row == from.row + 1
+  } else {
+    to == from
+  }
+}
+
+pub spec fn is_inside(maze: Maze, square: Square) -> Bool {
+  square.column < maze.width and square.row < maze.height
+}
+
+spec fn distance(a: Square, b: Square) -> Int {
+  (a.column - b.column).abs() + (a.row - b.row).abs()
+}
+
+// Returns where the slime is after one step.
+pub fn slime_step(maze: Maze, slime: Square, reader: Square) -> Square {
+  claim if is_inside(maze, slime) and is_inside(maze, reader) {
+    follows_habit(maze, slime, reader, result)
+  }
+
+  // It never jumps, wanders off or backs away.
+  claim result == slime
+    or (distance(slime, result) == 1 and distance(result, reader) < distance(slime, reader))
+
+  if slime.column != reader.column {
+    sideways: Direction = if reader.column < slime.column { :left } else { :right }
+    if maze.step(slime, sideways) is some(next) { return next }
+  }
+
+  if slime.row != reader.row {
+    vertical: Direction = if reader.row < slime.row { :up } else { :down }
+    if maze.step(slime, vertical) is some(next) { return next }
+  }
+
+  slime
+}
+
+// Returns where the slime is after the first of its two steps, and after the second.
+pub fn slime_steps(maze: Maze, slime: Square, reader: Square) -> (Square, Square) {
+  first = slime_step(maze, slime, reader)
+  (first, slime_step(maze, first, reader))
+}
+
+// Plays the reader's half of a turn, and takes no notice of the slime.
+pub fn move_reader(maze: Maze, position: Position, move: Move) -> Outcome {
+  :step(direction) = move else return :continues(position)
+  if maze.has_wall(position.reader, direction) { return :forbidden }
+  reader = maze.neighbor(position.reader, direction) else return :escaped
+  :continues(Position { ..position, reader })
+}
+
+pub fn take_turn(maze: Maze, position: Position, move: Move) -> Outcome {
+  // The only way out is through the gap, and no step crosses a wall.
+  claim (result is :escaped)
+    == (move == :step(maze.exit.side)
+      and position.reader == maze.exit.square
+      and maze.is_outer(maze.exit))
+  claim (result is :forbidden) == (move is :step(side) and maze.has_wall(position.reader, side))
+
+  // If play goes on, the coins never met: not as the reader moved, nor at either of the slime's
+  // steps.
+  claim if result is :continues(after) {
+    first = slime_step(maze, position.slime, after.reader)
+    after.slime == slime_step(maze, first, after.reader)
+      and after.reader != position.slime
+      and after.reader != first
+      and after.reader != after.slime
+  }
+
+  moved = move_reader(maze, position, move)
+  :continues(Position { reader, .. }) = moved else return moved
+
+  // A slime on the reader's square stays there, so one test covers the whole turn.
+  (_, slime) = slime_steps(maze, position.slime, reader)
+  if slime == reader { :caught } else { :continues(Position { reader, slime }) }
+}
+
+// Whether a turn left the slime in a pocket, unable to take even one step.
+pub fn is_trapped(maze: Maze, before: Position, after: Position) -> Bool {
+  after.slime == before.slime and maze.is_pocket(after.slime)
+}
