@@ -99,3 +99,27 @@ pub fn take_turn(maze: Maze, position: Position, move: Move) -> Outcome {
 pub fn is_trapped(maze: Maze, before: Position, after: Position) -> Bool {
   after.slime == before.slime and maze.is_pocket(after.slime)
 }
+
+// The real game, and two altered ones that show whether a maze needs any cunning.
+pub type Game = real | without_slime | without_traps
+
+pub fn Game.turn(self, maze: Maze, position: Position, move: Move) -> Outcome {
+  if self is :without_slime { return move_reader(maze, position, move) }
+  outcome = take_turn(maze, position, move)
+  if self is :without_traps and outcome is :continues(after) and is_trapped(maze, position, after) {
+    return :forbidden
+  }
+
+  outcome
+}
+
+// How a game stands after these moves. Once it has ended, another move is forbidden.
+pub spec fn play(game: Game, maze: Maze, start: Position, moves: [Move]) -> Outcome {
+  last = moves.last() else return :continues(start)
+  :continues(position) = play(game, maze, start, moves[..moves.size - 1]) else return :forbidden
+  game.turn(maze, position, last)
+}
+
+pub spec fn escapes(game: Game, maze: Maze, start: Position, moves: [Move]) -> Bool {
+  play(game, maze, start, moves) is :escaped
+}

@@ -45,3 +45,28 @@ pub fn moves_of(words: Str) -> List<Move> {
     }
   })
 }
+
+// The reader has to step left, so that the slime follows into the pocket at B2.
+pub const one_lure = """
+  +---+---+---+---+
+  |     R         |
+  +   +---+   +   +
+  |       |
+  +   +---+   +   +
+  |     S         |
+  +   +   +   +   +
+  |               |
+  +---+---+---+---+
+  """
+
+pub const hopeless = """
+  +---+---+---+---+
+  | R             |
+  +   +   +   +   +
+  |
+  +   +   +   +   +
+  |               |
+  +   +   +   +   +
+  |             S |
+  +---+---+---+---+
+  """
