@@ -59,6 +59,8 @@ pub fn Maze.is_pocket(self, square: Square) -> Bool {
   Direction.all.count(side => @has_wall(square, side)) == 3
 }
 
+pub fn Maze.inner_wall_count(self) -> Int { @inner_walls.count(is_present => is_present) }
+
 // Whether every square can be walked to from the exit.
 pub fn Maze.is_connected(self) -> Bool {
   var found = Set.of([@exit.square]), unvisited: List<Square> = [@exit.square]
