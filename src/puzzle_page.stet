@@ -1,0 +1,90 @@
+// The page that readers play on: the maze, and the rules in words.
+import markup
+import ./board { center_of, square_size }
+import ./chase { Position, slime_step }
+import ./designer { Recipe }
+import ./maze { Direction, Edge, Maze, Square }
+import ./paper { Frame, margin, paragraph }
+import ./puzzle { Puzzle }
+
+const your_turn = """
+  Step one square left, right, up or down, or pause where you are. Nobody can cross a wall.
+  You lose if you ever share a square with the slime. You win as soon as you step out through the gap.
+  """
+
+const slimes_turn = "After each step or pause of yours, it takes two steps. For each of them, it follows the first rule that fits."
+
+// `chase.follows_habit` says the same in code, so change the two together. `walls` are those beside
+// the slime in the rule's picture.
+data Rule { name: Text, words: Text, walls: List<Direction> }
+
+const habit: List<Rule> = [
+  Rule {
+    name: "Sideways first",
+    words: "If a step left or right\nbrings it closer to you,\nand no wall is in the\nway, it takes that step.",
+    walls: [],
+  },
+  Rule {
+    name: "Up or down",
+    words: "If a step up or down\nbrings it closer to you,\nand no wall is in the\nway, it takes that step.",
+    walls: [:right],
+  },
+  Rule {
+    name: "Stuck",
+    words: "Otherwise it stays put.\nIt never steps away\nfrom you, even to get\naround a wall.",
+    walls: [:right, :down],
+  },
+]
+
+const maze_frame = Frame { x: margin, y: 285, width: paper.inner_width, height: 1800 }
+
+pub fn draw(puzzle: Puzzle, recipe: Recipe) -> Text {
+  drawing: Html = "{board.draw(puzzle.maze)}{board.coins(puzzle.start)}"
+  body: Html = "{paper.fit(drawing, board.bounds(puzzle.maze), maze_frame)}{rules(2130)}"
+  subtitle = "Put one coin on the smiling face, which is you, and one on the slime. Can you get out in {puzzle.key.size} turns?"
+  paper.sheet("Outwit the Slime", subtitle, body, recipe)
+}
+
+fn rules(top: Int) -> Html {
+  var cards: Html = ""
+  for at, rule in habit { cards.add(card(at + 1, rule, margin + 625 * at, top + 265)) }
+  """
+    <text class="heading for-reader" x="{margin}" y="{top}">Your turn</text>
+    {paragraph(margin, top + 50, your_turn)}
+    <text class="heading for-slime" x="{margin}" y="{top + 175}">The slime’s habit</text>
+    {paragraph(margin, top + 225, slimes_turn)}
+    {cards}
+    """
+}
+
+fn card(number: Int, rule: Rule, x: Int, y: Int) -> Html {
+  corner = Frame { x: -6, y: -6, width: 2 * square_size + 12, height: 2 * square_size + 12 }
+  """
+    {paper.fit(example(rule), corner, Frame { x, y, width: 210, height: 220 })}
+    <text x="{x + 228}" y="{y + 30}" font-weight="bold">{number}. {rule.name}</text>
+    {paragraph(x + 228, y + 76, rule.words)}
+    """
+}
+
+// Draws four squares of a maze, with the step that the slime really takes there.
+fn example(rule: Rule) -> Html {
+  slime = Square { column: 0, row: 0 }
+  reader = Square { column: 1, row: 1 }
+  var maze = Maze(4, 4), drawing: Html = ""
+  for row in 0..2 {
+    for column in 0..2 { drawing.add(board.floor(Square { column, row })) }
+  }
+
+  for side in rule.walls {
+    maze.set_wall(Edge { square: slime, side }, true)
+    drawing.add(board.wall(Edge { square: slime, side }))
+  }
+
+  next = slime_step(maze, slime, reader)
+  if Direction.all.first_where(side => maze.neighbor(slime, side) == next) is some(side) {
+    arrow = board.arrow(center_of(slime).moved(side, 48), side, 60)
+    drawing.add("<g class='for-slime'>{arrow}</g>")
+  }
+
+  "{drawing}{board.coins(Position { reader, slime })}"
+}
