@@ -21,12 +21,12 @@ data Rule { name: Text, words: Text, walls: List<Direction> }
 const habit: List<Rule> = [
   Rule {
     name: "Sideways first",
-    words: "If a step left or right\nbrings it closer to you,\nand no wall is in the\nway, it takes that step.",
+    words: "If a step left or right\nbrings it nearer your\ncolumn, and no wall is\nin the way, it takes it.",
     walls: [],
   },
   Rule {
     name: "Up or down",
-    words: "If a step up or down\nbrings it closer to you,\nand no wall is in the\nway, it takes that step.",
+    words: "If a step up or down\nbrings it nearer your\nrow, and no wall is\nin the way, it takes it.",
     walls: [:right],
   },
   Rule {
