@@ -31,10 +31,11 @@ pub fn bounds(maze: Maze) -> Frame {
   }
 }
 
-pub fn draw(maze: Maze) -> Html {
+// The squares in `traps` are tinted.
+pub fn draw(maze: Maze, traps: [Square] = []) -> Html {
   var floors: Html = "", walls: Html = ""
   for square in maze.squares() {
-    floors.add(floor(square))
+    floors.add(floor(square, traps.has(square)))
     for side in Direction.all {
       edge = Edge { square, side }
 
@@ -48,8 +49,9 @@ pub fn draw(maze: Maze) -> Html {
   "{floors}{walls}<g class='for-reader'>{way_out}</g>\n"
 }
 
-pub fn floor(square: Square) -> Html {
-  class = if (square.column + square.row) % 2 == 0 { "floor" } else { "floor shaded" }
+pub fn floor(square: Square, is_trap: Bool = false) -> Html {
+  is_shaded = (square.column + square.row) % 2 == 1
+  class = if is_trap { "floor trap" } else if is_shaded { "floor shaded" } else { "floor" }
   (x, y) = (square.column * square_size, square.row * square_size)
   "<rect class='{class}' x='{x}' y='{y}' width='{square_size}' height='{square_size}'/>\n"
 }
@@ -71,12 +73,15 @@ pub fn arrow(tail: Point, direction: Direction, length: Int) -> Html {
 }
 
 pub fn coins(position: Position) -> Html {
-  (reader, slime) = (center_of(position.reader), center_of(position.slime))
-  """
-    <g class='reader-coin' transform='translate({reader.x} {reader.y})'>{reader_picture}</g>
-    <g class='slime-coin' transform='translate({slime.x} {slime.y})'>{slime_picture}</g>
+  "{reader_coin(center_of(position.reader))}{slime_coin(center_of(position.slime))}"
+}
 
-    """
+pub fn reader_coin(at: Point, scale: F64 = 1.0) -> Html {
+  "<g class='reader-coin' transform='translate({at.x} {at.y}) scale({scale})'>{reader_picture}</g>\n"
+}
+
+pub fn slime_coin(at: Point, scale: F64 = 1.0) -> Html {
+  "<g class='slime-coin' transform='translate({at.x} {at.y}) scale({scale})'>{slime_picture}</g>\n"
 }
 
 const reader_picture: Html = """

@@ -11,4 +11,12 @@
   .for-slime { color: #27732f; }
   .for-reader text, .for-slime text, text.for-reader, text.for-slime { fill: currentColor; }
   .arrow { fill: none; stroke: currentColor; stroke-width: 7; stroke-linecap: round; stroke-linejoin: round; }
+  .route { fill: none; stroke: currentColor; stroke-width: 9; stroke-linejoin: round; }
+  .for-slime .route { stroke-dasharray: 14 7; }
+  .stop { fill: white; stroke: currentColor; stroke-width: 4; }
+  .for-reader .stop { fill: #ffe9bd; }
+  .stop-number { font-size: 31px; font-weight: bold; text-anchor: middle; }
+  .trap { fill: #c5eab2; }
+  .label { font-size: 36px; text-anchor: middle; fill: #66737c; }
+  .turn text { font-size: 30px; }
 </style>
