@@ -39,3 +39,24 @@ test "a page that can't be saved is reported" with scenarios {
     }
   })
 }
+
+test "the key is saved only on request, and can be made later from the seed" with scenarios {
+  with_tool(() => {
+    expect run_command("{small} --seed 3 -o maze.svg --key key.svg") == CommandResult {}
+    expect read_file("key.svg") is some(key) and key.contains("to safety")
+    expect read_file("maze.svg") is some(page) and not page.contains("to safety")
+    expect run_command("{small} --seed 3 -k later.svg").stdout == read_file("maze.svg")
+    expect read_file("later.svg") == read_file("key.svg")
+  })
+}
+
+test "the key never replaces the page" with scenarios {
+  with_tool(() => {
+    expect run_command("{small} --seed 3 -o maze.svg -k ./maze.svg") == CommandResult {
+      exit_code: 2,
+      stderr: "slime: --key is the same file as --out, so the key wasn't saved\n",
+    }
+
+    expect read_file("maze.svg") == run_command("{small} --seed 3").stdout
+  })
+}
