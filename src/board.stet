@@ -45,8 +45,11 @@ pub fn draw(maze: Maze, traps: [Square] = []) -> Html {
     }
   }
 
-  way_out = arrow(center_of(maze.exit.square).moved(maze.exit.side, 56), maze.exit.side, 44)
-  "{floors}{walls}<g class='for-reader'>{way_out}</g>\n"
+  "{floors}{walls}"
+}
+
+pub fn exit_arrow(exit: Edge) -> Html {
+  "<g class='for-reader'>{arrow(center_of(exit.square).moved(exit.side, 56), exit.side, 44)}</g>\n"
 }
 
 pub fn floor(square: Square, is_trap: Bool = false) -> Html {

@@ -39,7 +39,8 @@ const habit: List<Rule> = [
 const maze_frame = Frame { x: margin, y: 285, width: paper.inner_width, height: 1800 }
 
 pub fn draw(puzzle: Puzzle, recipe: Recipe) -> Text {
-  drawing: Html = "{board.draw(puzzle.maze)}{board.coins(puzzle.start)}"
+  drawing: Html =
+    "{board.draw(puzzle.maze)}{board.exit_arrow(puzzle.maze.exit)}{board.coins(puzzle.start)}"
   body: Html = "{paper.fit(drawing, board.bounds(puzzle.maze), maze_frame)}{rules(2130)}"
   subtitle = "Put one coin on the smiling face, which is you, and one on the slime. Can you get out in {puzzle.key.size} turns?"
   paper.sheet("Outwit the Slime", subtitle, body, recipe)

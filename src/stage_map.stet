@@ -1,7 +1,7 @@
 // Draws one stage of the key: the maze, with both routes and the number of each turn.
 import markup
 import ./board { Point, center_of, square_size }
-import ./maze { Maze, Square }
+import ./maze { Edge, Maze, Square }
 import ./replay { Turn }
 import ./stages { reader_route, slime_route }
 
@@ -27,14 +27,15 @@ pub fn draw(maze: Maze, stage: [Turn], first: Int, ends_outside: Bool) -> Html {
   }
 
   if ends_outside {
-    outside = center_of(maze.exit.square).moved(maze.exit.side, 76)
+    outside = beyond(maze.exit)
     reader_points.push(outside)
     reader_stops.add(stop(outside, first + stage.size))
   }
 
   traps = stage.filter(turn => turn.traps_slime(maze)).map(turn => turn.after.slime)
+  exit_arrow: Html = if ends_outside { "" } else { board.exit_arrow(maze.exit) }
   """
-    {board.draw(maze, traps)}{labels(maze)}
+    {board.draw(maze, traps)}{exit_arrow}{labels(maze)}
     <g class='for-slime'>{route(slime_points)}</g>
     <g class='for-reader'>{route(reader_points)}{reader_stops}</g>
     <g class='for-slime'>{slime_stops}</g>
@@ -49,6 +50,12 @@ fn column_letter(column: Int) -> Char { Char('A' + u8(column)) }
 
 fn in_lane(square: Square, lane: Int) -> Point {
   center_of(square).moved(:right, lane).moved(:down, lane)
+}
+
+// Returns the point just outside the gap that's in line with the reader's lane.
+fn beyond(exit: Edge) -> Point {
+  lane_outward = reader_lane * (exit.side.dx + exit.side.dy)
+  in_lane(exit.square, reader_lane).moved(exit.side, 80 - lane_outward)
 }
 
 fn route(points: [Point]) -> Html {

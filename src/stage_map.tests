@@ -16,7 +16,7 @@ test "a map has both routes, with a number where each coin ends the turn" {
 test "the last map tints the trap, and leads out through the gap" {
   map = map_of(1, 5, true)
   expect map.count("trap") == 1 and map.contains("class='floor trap' x='100' y='100'")
-  expect map.contains("x='426' y='161'>6<")
+  expect map.contains("x='430' y='143'>6<")
 }
 
 expect name_of(square_at("J10")) == "J10"
