@@ -1,5 +1,6 @@
 // These tests run the real main on a simulated machine.
 import server/scenarios { CommandResult, read_file, run_command }
+import ./tabletop { Spot, Table, lines_on, name, tables_on }
 
 const small = "--width 4 --height 5"
 
@@ -58,5 +59,63 @@ test "the key never replaces the page" with scenarios {
     }
 
     expect read_file("maze.svg") == run_command("{small} --seed 3").stdout
+  })
+}
+
+// Follows the key on the page's maze, checking each map and line, and returns the number of turns.
+fn follow_key(page: Table, key: Str) -> Int {
+  maps = tables_on(key)
+  panels = key.split_text("<svg x=").list()[2..]
+  var now = copy page, turns = 0
+  for at, panel in panels {
+    expect maps[at] == now
+    for line in lines_on(panel) {
+      expect not now.is_outside(now.you)
+      turns += 1
+      (word, dx, dy) =
+        tabletop.moves.first_where(move => line[1].starts_with(move.0)) else panic("unknown move")
+      now.you = now.go(now.you, dx, dy) else panic("the key crosses a wall")
+      if now.is_outside(now.you) {
+        expect line == ["{turns}", "{word} to safety", ""]
+        continue
+      }
+
+      midway = now.chase(now.slime, now.you)
+      end = now.chase(midway, now.you)
+      expect not [now.slime, midway, end].has(now.you)
+      yours = "{word} {if word == "pause" { "at" } else { "to" }} {name(now.you)}"
+      expect line == ["{turns}", yours, slimes_line(now, midway, end)]
+      now.slime = end
+    }
+  }
+
+  expect now.is_outside(now.you)
+  turns
+}
+
+fn slimes_line(before: Table, midway: Spot, end: Spot) -> Text {
+  if midway == before.slime {
+    "{if before.is_pocket(end) { "trapped" } else { "stuck" }} at {name(end)}"
+  } else {
+    "{name(midway)}, then {if end == midway { "stuck" } else { name(end)[..] }}"
+  }
+}
+
+test "someone with only the two pages finds that every rule holds" with scenarios {
+  set_time_limit(120s)
+  (width, height) = each((4, 4), (7, 7), (10, 4), (5, 10))
+  options = "--width {width} --height {height} --level {each(Level.all).name} --seed {each(0..2)}"
+  with_tool(() => {
+    page = run_command("{options} -k key.svg").stdout
+    [maze] = tables_on(page) else panic("the page should have one maze")
+    expect maze.size == (100 * width, 100 * height)
+
+    turns = follow_key(maze, read_file("key.svg") else panic("there's no key"))
+    expect page.contains("in {turns} turns?")
+    expect maze.can_win(turns) and not maze.can_win(turns - 1)
+
+    // So a shortest walk takes fewer turns than any win.
+    expect maze.can_win(turns - 1, has_slime: false)
+    expect not maze.can_win(Int.max_value(), may_trap: false)
   })
 }

@@ -1,0 +1,117 @@
+// A model of someone who plays on the printed page. It knows only the SVG and the rules' words, and
+// calls none of the program's code. A spot is the middle of a square, which is 100 units wide.
+
+pub type Spot = (Int, Int)
+
+pub data Table { size: (Int, Int), wall_middles: Set<Spot>, you: Spot, slime: Spot }
+
+// The state of a game that's still going on.
+data Coins { you: Spot, slime: Spot }
+
+pub const moves = [("left", -1, 0), ("right", 1, 0), ("up", 0, -1), ("down", 0, 1), ("pause", 0, 0)]
+
+fn between(text: Str, before: Str, after: Str) -> Str {
+  (text.cut_text(before).1 else panic("the page lacks {before}")).cut_text(after).0
+}
+
+fn number(text: Str) -> Int { text.to_int() else panic("{text} isn't a number") }
+
+fn attribute(element: Str, name: Str) -> Int { number(between(element, " {name}='", "'")) }
+
+// Returns the square that a coin is drawn in.
+fn coin(picture: Str, class: Str) -> Spot {
+  place = between(picture, "class='{class}' transform='translate(", ")").words().map(number)
+  (place[0] / 100 * 100 + 50, place[1] / 100 * 100 + 50)
+}
+
+// Returns each picture of a maze on a page, in order.
+pub fn tables_on(page: Str) -> List<Table> {
+  pictures = page.split_text("<svg x=").list()
+  pictures.filter(picture => picture.count("class='floor") >= 16).map(picture => {
+    var size = (0, 0), wall_middles = Set<Spot>()
+    for element in picture.split('<') {
+      if element.starts_with("rect class='floor") {
+        size = (attribute(element, "x") + 100, attribute(element, "y") + 100)
+      } else if element.starts_with("line class='wall'") {
+        x = (attribute(element, "x1") + attribute(element, "x2")) / 2
+        y = (attribute(element, "y1") + attribute(element, "y2")) / 2
+        wall_middles.add((x, y))
+      }
+    }
+
+    Table {
+      size,
+      wall_middles,
+      you: coin(picture, "reader-coin"),
+      slime: coin(picture, "slime-coin"),
+    }
+  })
+}
+
+// Returns the turn's number and the words for both coins, from each line under a map of the key.
+pub fn lines_on(panel: Str) -> List<List<Text>> {
+  rows = panel.split_text("<g class='turn'").list()[2..].map(row => row.cut_text("</g>").0)
+  rows.map(row => row.split_text("<text").list()[1..].map(cell => "{between(cell, ">", "<")}"))
+}
+
+pub fn name(spot: Spot) -> Text { "{"ABCDEFGHIJ".char_list()[spot.0 / 100]}{spot.1 / 100 + 1}" }
+
+// Returns none if a wall is in the way.
+pub fn Table.go(self, from: Spot, dx: Int, dy: Int) -> Spot? {
+  if @wall_middles.has((from.0 + 50 * dx, from.1 + 50 * dy)) { return none }
+  (from.0 + 100 * dx, from.1 + 100 * dy)
+}
+
+pub fn Table.is_outside(self, spot: Spot) -> Bool {
+  not (0 < spot.0 < @size.0 and 0 < spot.1 < @size.1)
+}
+
+pub fn Table.is_pocket(self, spot: Spot) -> Bool {
+  moves.count(((_, dx, dy)) => @go(spot, dx, dy) is none) == 3
+}
+
+pub fn Table.chase(self, slime: Spot, you: Spot) -> Spot {
+  for (_, dx, dy) in moves {
+    if @go(slime, dx, dy) is some(to) and (to.0 - you.0).abs() < (slime.0 - you.0).abs() {
+      return to
+    }
+  }
+
+  for (_, dx, dy) in moves {
+    if @go(slime, dx, dy) is some(to) and (to.1 - you.1).abs() < (slime.1 - you.1).abs() {
+      return to
+    }
+  }
+
+  slime
+}
+
+// Plays every game at once, and returns whether one of them is won within this many turns.
+pub fn Table.can_win(self, turns: Int, has_slime: Bool = true, may_trap: Bool = true) -> Bool {
+  var games = Set.of([Coins { you: @you, slime: @slime }])
+  for _ in 0..turns {
+    var next_games = copy games
+    for game in games {
+      for (_, dx, dy) in moves {
+        you = @go(game.you, dx, dy) else continue
+        if @is_outside(you) { return true }
+        if not has_slime {
+          next_games.add(Coins { ..game, you })
+          continue
+        }
+
+        midway = @chase(game.slime, you)
+        slime = @chase(midway, you)
+        if [game.slime, midway, slime].has(you) { continue }
+        if may_trap or slime != game.slime or not @is_pocket(slime) {
+          next_games.add(Coins { you, slime })
+        }
+      }
+    }
+
+    if next_games.size == games.size { break }
+    games = next_games
+  }
+
+  false
+}
