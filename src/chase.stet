@@ -4,6 +4,10 @@ import ./maze { Direction, Maze, Square }
 // Where the two coins are.
 pub data Position { reader: Square, slime: Square }
 
+pub fn Position.is_playable(self, maze: Maze) -> Bool {
+  maze.contains(@reader) and maze.contains(@slime) and @reader != @slime
+}
+
 pub type Move = step(Direction) | pause
 pub const all_moves: List<Move> = [:step(:left), :step(:right), :step(:up), :step(:down), :pause]
 
@@ -24,17 +28,13 @@ pub spec fn follows_habit(maze: Maze, from: Square, reader: Square, to: Square) 
   }
 }
 
-pub spec fn is_inside(maze: Maze, square: Square) -> Bool {
-  square.column < maze.width and square.row < maze.height
-}
-
 spec fn distance(a: Square, b: Square) -> Int {
   (a.column - b.column).abs() + (a.row - b.row).abs()
 }
 
 // Returns where the slime is after one step.
 pub fn slime_step(maze: Maze, slime: Square, reader: Square) -> Square {
-  claim if is_inside(maze, slime) and is_inside(maze, reader) {
+  claim if maze.contains(slime) and maze.contains(reader) {
     follows_habit(maze, slime, reader, result)
   }
 
@@ -63,6 +63,15 @@ pub fn slime_steps(maze: Maze, slime: Square, reader: Square) -> (Square, Square
 
 // Plays the reader's half of a turn, and takes no notice of the slime.
 pub fn move_reader(maze: Maze, position: Position, move: Move) -> Outcome {
+  claim result is not :caught
+  claim if result is :continues(after) {
+    after.slime == position.slime and match move {
+      :step(side) => after.reader.column == position.reader.column + side.dx
+        and after.reader.row == position.reader.row + side.dy
+      :pause => after.reader == position.reader
+    }
+  }
+
   :step(direction) = move else return :continues(position)
   if maze.has_wall(position.reader, direction) { return :forbidden }
   reader = maze.neighbor(position.reader, direction) else return :escaped
@@ -86,6 +95,17 @@ pub fn take_turn(maze: Maze, position: Position, move: Move) -> Outcome {
       and after.reader != first
       and after.reader != after.slime
   }
+
+  // The reader goes where the move leads, and is caught only if the slime really gets there.
+  claim if move_reader(maze, position, move) is :continues(Position { reader, .. }) {
+    if slime_step(maze, slime_step(maze, position.slime, reader), reader) == reader {
+      result is :caught
+    } else {
+      result is :continues(after) and after.reader == reader
+    }
+  }
+
+  claim if position.is_playable(maze) and result is :continues(after) { after.is_playable(maze) }
 
   moved = move_reader(maze, position, move)
   :continues(Position { reader, .. }) = moved else return moved

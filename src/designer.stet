@@ -99,7 +99,7 @@ fn random_outer_edge(maze: Maze, edit rng: Rng) -> Edge {
 // Scores how much fun a maze would be, or returns none if it can't be played. The weights were
 // chosen by looking at the mazes that they give.
 fn appraise(maze: Maze, start: Position, recipe: Recipe) -> Draft? {
-  if start.reader == start.slime or not maze.is_connected() { return none }
+  if not start.is_playable(maze) or not maze.is_connected() { return none }
   escape = try quickest_escape(:real, maze, start)
   walk = try quickest_escape(:without_slime, maze, start)
   turns = replay(maze, start, escape.moves)

@@ -36,6 +36,10 @@ pub fn Maze.squares(self) -> List<Square> {
   List.filled_by(@width * @height, at => Square { column: at % @width, row: at / @width })
 }
 
+pub fn Maze.contains(self, square: Square) -> Bool {
+  square.column < @width and square.row < @height
+}
+
 // Returns the next square in this direction, whether or not there's a wall in between.
 pub fn Maze.neighbor(self, square: Square, direction: Direction) -> Square? {
   column = square.column + direction.dx

@@ -9,6 +9,7 @@ pub type Puzzle {
   pub readonly start: Position,
   pub readonly key: List<Move>,
 }
+  claim @start.is_playable(@maze)
   claim escapes(:real, @maze, @start, @key)
   claim every other: List<Move> {
     if escapes(:real, @maze, @start, other) { @key.size <= other.size }
@@ -39,6 +40,7 @@ pub spec fn traps_slime(maze: Maze, start: Position, moves: [Move]) -> Bool {
 }
 
 pub fn Puzzle.new(maze: Maze, start: Position) -> Puzzle {
+  require start.is_playable(maze)
   claim if succeeds { result.maze == maze and result.start == start }
 
   // A maze is only called hopeless if it is.
