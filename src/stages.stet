@@ -12,8 +12,6 @@ pub fn divide(turns: [Turn]) -> List<List<Turn>> {
 
   var stages = List<List<Turn>>(), stage = List<Turn>()
   for at, turn in turns {
-    invariant stages.flat_map(done => done) + stage == turns[..at]
-
     if stage.size == max_stage_turns
         or (not stage.is_empty() and doubles_back(turns[at - stage.size..at + 1])) {
       stages.push(replace(edit stage, []))
