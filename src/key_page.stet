@@ -41,7 +41,7 @@ fn panel(maze: Maze, stage: [Turn], first: Int, is_last: Bool) -> Panel {
   map_frame = Frame { x: 0, y: 0, width: panel_width, height: map_height }
   var drawing = paper.fit(stage_map.draw(maze, stage, first, is_last), bounds, map_frame)
 
-  var y = map_height + 20
+  var y = map_height + 34
   drawing.add("<g font-weight='bold'>{line(y, "", "You", "Slime")}</g>\n")
   for at, turn in stage {
     y += line_height
