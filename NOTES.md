@@ -20,3 +20,14 @@
 5. I can't win without trapping the slime in a pocket.
 6. The page and the key show the very maze that was solved, and the key shows both routes in full.
 7. The same seed and options give me the same maze again, so I can print its key later.
+
+## Other rules
+- A level's length is an aim. A small or narrow maze at `hard` may fall well short of it, and the
+  page always gives the real number of turns.
+- Every square can be walked to, so no part of a maze is sealed off.
+- The key is always one page, so a long one is printed smaller. It begins a new map after seven
+  turns, or when a coin comes back to a square. The step through the gap joins the last map.
+- The page is written before the key. If `--key` is the same file as `--out`, the page stays and the
+  key isn't saved.
+- The exit code is 2 for that or for a wrong option, and 1 if a page can't be written.
+- A change to the designer's edits or weights changes which maze a seed gives.
