@@ -124,6 +124,10 @@ pub fn is_trapped(maze: Maze, before: Position, after: Position) -> Bool {
 pub type Game = real | without_slime | without_traps
 
 pub fn Game.turn(self, maze: Maze, position: Position, move: Move) -> Outcome {
+  // The claims about a puzzle are stated in these two games, so they rest on the rules above.
+  claim if self is :real { result == take_turn(maze, position, move) }
+  claim if self is :without_slime { result == move_reader(maze, position, move) }
+
   if self is :without_slime { return move_reader(maze, position, move) }
   outcome = take_turn(maze, position, move)
   if self is :without_traps and outcome is :continues(after) and is_trapped(maze, position, after) {
