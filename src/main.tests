@@ -24,6 +24,28 @@ test "the command in the footer makes a random maze again" with scenarios {
   })
 }
 
+// Pages that are already printed rely on these. If a change gives other mazes, those pages lose
+// their keys, so mend the change and not the file.
+const known_mazes: Str = embed "known_mazes.txt"
+
+test "an old page's footer still gives the maze that was printed on it" with scenarios {
+  set_time_limit(120s)
+  entries = known_mazes.trim_end().split_text("\n\n").list()
+  (footer, drawing) = entries[each(0..entries.size)].cut('\n')
+  with_tool(() => {
+    page = run_command(footer.trim_prefix("slime ")).stdout
+    expect page.contains(">{footer}<")
+    expect drawing == tables_on(page)[0].sketch()
+  })
+}
+
+test "a maze is 7 by 7 and of medium length, unless the options say otherwise" with scenarios {
+  with_tool(() => {
+    page = run_command("--seed 1").stdout
+    expect page.contains(">slime --seed 1 --width 7 --height 7 --level medium<")
+  })
+}
+
 test "a wrong option is named, and nothing is made" with scenarios {
   (option, value) = each(("--width", "3"), ("--height", "11"), ("--level", "x"), ("--seed", "-1"))
   with_tool(() => {

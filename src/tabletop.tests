@@ -56,6 +56,28 @@ pub fn lines_on(panel: Str) -> List<List<Text>> {
 
 pub fn name(spot: Spot) -> Text { "{"ABCDEFGHIJ".char_list()[spot.0 / 100]}{spot.1 / 100 + 1}" }
 
+// Draws the maze as text, in the form that src/sketch.tests reads.
+pub fn Table.sketch(self) -> Text {
+  var lines = List<Text>()
+  for y in 0..=@size.1 by 50 {
+    var line = ""
+    for x in 0..=@size.0 by 50 { line.add(@mark((x, y))) }
+    lines.push(line.trim_end())
+  }
+
+  lines.join("\n")
+}
+
+fn Table.mark(self, place: (Int, Int)) -> Text {
+  is_wall = @wall_middles.has(place)
+  match (place.0 % 100, place.1 % 100) {
+    (0, 0) => "+"
+    (0, _) => if is_wall { "|" } else { " " }
+    (_, 0) => if is_wall { "---" } else { "   " }
+    else => if place == @you { " R " } else if place == @slime { " S " } else { "   " }
+  }
+}
+
 // Returns none if a wall is in the way.
 pub fn Table.go(self, from: Spot, dx: Int, dy: Int) -> Spot? {
   if @wall_middles.has((from.0 + 50 * dx, from.1 + 50 * dy)) { return none }
