@@ -19,7 +19,8 @@
 4. I can't win by simply walking a shortest route to the exit, whichever one I pick.
 5. I can't win without trapping the slime in a pocket.
 6. The page and the key show the very maze that was solved, and the key shows both routes in full.
-7. The same seed and options give me the same maze again, so I can print its key later.
+7. The same seed and options give me the same maze again, so I can print its key later. That holds
+   across versions too, so the designer's edits and weights are fixed.
 
 ## Other rules
 - A level's length is an aim. A small or narrow maze at `hard` may fall well short of it, and the
@@ -30,4 +31,3 @@
 - The page is written before the key. If `--key` is the same file as `--out`, the page stays and the
   key isn't saved.
 - The exit code is 2 for that or for a wrong option, and 1 if a page can't be written.
-- A change to the designer's edits or weights changes which maze a seed gives.
