@@ -1,4 +1,5 @@
 import ./sketch { one_lure, sketch }
+import ./tabletop { words_on }
 
 test "the key words each turn of both coins" {
   (maze, start) = sketch(one_lure)
@@ -6,6 +7,27 @@ test "the key words each turn of both coins" {
   expect turns[..3].map(reader_words) == ["left to A1", "right to B1", "right to C1"]
   expect turns[..3].map(turn => slime_words(maze, turn))
     == ["A3, then A2", "B2, then stuck", "trapped at B2"]
+}
+
+test "the key says how to read it, and which maze it's for" {
+  (maze, start) = sketch(one_lure)
+  key = draw(Puzzle(maze, start), Recipe { width: 4, height: 4, level: :easy, seed: 9 })
+  expect words_on(key)
+    == [
+      "Outwit the Slime: the key",
+      "The quickest escape takes 6 turns. Read the maps from left to right.",
+      "Numbers show where each coin ends a turn.",
+      "The slime’s route is dashed, and a pocket that traps it is green.",
+      "A B C D 1 2 3 4 1 1  You Slime",
+      "1 left to A1 A3, then A2",
+      "A B C D 1 2 3 4 2 3 4 5 6 2  You Slime",
+      "2 right to B1 B2, then stuck",
+      "3 right to C1 trapped at B2",
+      "4 right to D1 trapped at B2",
+      "5 down to D2 trapped at B2",
+      "6 right to safety ",
+      "slime --seed 9 --width 4 --height 4 --level easy",
+    ].join(" ")
 }
 
 test "a long key takes more columns, and has its panels side by side" {

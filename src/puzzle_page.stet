@@ -14,8 +14,8 @@ const your_turn = """
 
 const slimes_turn = "After each step or pause of yours, it takes two steps. For each of them, it follows the first rule that fits."
 
-// `chase.follows_habit` says the same in code, so change the two together. `walls` are those beside
-// the slime in the rule's picture.
+// `chase.follows_habit` says the same in code, and tabletop.tests plays by these words, so change
+// the three together. `walls` are those beside the slime in the rule's picture.
 data Rule { name: Text, words: Text, walls: List<Direction> }
 
 const habit: List<Rule> = [

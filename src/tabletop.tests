@@ -8,6 +8,24 @@ pub data Table { size: (Int, Int), wall_middles: Set<Spot>, you: Spot, slime: Sp
 // The state of a game that's still going on.
 data Coins { you: Spot, slime: Spot }
 
+// The rules that this model plays by, word for word. `go`, `chase` and `can_win` are written from
+// them, so if the page's words change, read those three again before changing these to match.
+pub const rules: List<Text> = [
+  "Your turn",
+  "Step one square left, right, up or down, or pause where you are. Nobody can cross a wall.",
+  "You lose if you ever share a square with the slime.",
+  "You win as soon as you step out through the gap.",
+  "The slime’s habit",
+  "After each step or pause of yours, it takes two steps.",
+  "For each of them, it follows the first rule that fits.",
+  "1. Sideways first",
+  "If a step left or right brings it nearer your column, and no wall is in the way, it takes it.",
+  "2. Up or down",
+  "If a step up or down brings it nearer your row, and no wall is in the way, it takes it.",
+  "3. Stuck",
+  "Otherwise it stays put. It never steps away from you, even to get around a wall.",
+]
+
 pub const moves = [("left", -1, 0), ("right", 1, 0), ("up", 0, -1), ("down", 0, 1), ("pause", 0, 0)]
 
 fn between(text: Str, before: Str, after: Str) -> Str {
@@ -24,10 +42,15 @@ fn coin(picture: Str, class: Str) -> Spot {
   (place[0] / 100 * 100 + 50, place[1] / 100 * 100 + 50)
 }
 
-// Returns each picture of a maze on a page, in order.
-pub fn tables_on(page: Str) -> List<Table> {
+// Returns all that's written on a page, in order, wherever its lines are broken.
+pub fn words_on(page: Str) -> Text {
+  page.split_text("<text").list()[1..].map(element => between(element, ">", "<")).join(" ")
+}
+
+// Returns each picture of a maze on a page, in order. One of the rules' pictures has four squares.
+pub fn tables_on(page: Str, min_squares: Int = 16) -> List<Table> {
   pictures = page.split_text("<svg x=").list()
-  pictures.filter(picture => picture.count("class='floor") >= 16).map(picture => {
+  pictures.filter(picture => picture.count("class='floor") >= min_squares).map(picture => {
     var size = (0, 0), wall_middles = Set<Spot>()
     for element in picture.split('<') {
       if element.starts_with("rect class='floor") {
