@@ -1,6 +1,7 @@
 // These tests run the real main on a simulated machine.
 import server/scenarios { CommandResult, read_file, run_command }
-import ./tabletop { Spot, Table, lines_on, name, tables_on }
+import ./key_reader { follow_key }
+import ./tabletop { tables_on }
 
 const small = "--width 4 --height 5"
 
@@ -82,45 +83,6 @@ test "the key never replaces the page" with scenarios {
 
     expect read_file("maze.svg") == run_command("{small} --seed 3").stdout
   })
-}
-
-// Follows the key on the page's maze, checking each map and line, and returns the number of turns.
-fn follow_key(page: Table, key: Str) -> Int {
-  maps = tables_on(key)
-  panels = key.split_text("<svg x=").list()[2..]
-  var now = copy page, turns = 0
-  for at, panel in panels {
-    expect maps[at] == now
-    for line in lines_on(panel) {
-      expect not now.is_outside(now.you)
-      turns += 1
-      (word, dx, dy) =
-        tabletop.moves.first_where(move => line[1].starts_with(move.0)) else panic("unknown move")
-      now.you = now.go(now.you, dx, dy) else panic("the key crosses a wall")
-      if now.is_outside(now.you) {
-        expect line == ["{turns}", "{word} to safety", ""]
-        continue
-      }
-
-      midway = now.chase(now.slime, now.you)
-      end = now.chase(midway, now.you)
-      expect not [now.slime, midway, end].has(now.you)
-      yours = "{word} {if word == "pause" { "at" } else { "to" }} {name(now.you)}"
-      expect line == ["{turns}", yours, slimes_line(now, midway, end)]
-      now.slime = end
-    }
-  }
-
-  expect now.is_outside(now.you)
-  turns
-}
-
-fn slimes_line(before: Table, midway: Spot, end: Spot) -> Text {
-  if midway == before.slime {
-    "{if before.is_pocket(end) { "trapped" } else { "stuck" }} at {name(end)}"
-  } else {
-    "{name(midway)}, then {if end == midway { "stuck" } else { name(end)[..] }}"
-  }
 }
 
 test "someone with only the two pages finds that every rule holds" with scenarios {

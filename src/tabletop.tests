@@ -28,18 +28,23 @@ pub const rules: List<Text> = [
 
 pub const moves = [("left", -1, 0), ("right", 1, 0), ("up", 0, -1), ("down", 0, 1), ("pause", 0, 0)]
 
-fn between(text: Str, before: Str, after: Str) -> Str {
+pub fn between(text: Str, before: Str, after: Str) -> Str {
   (text.cut_text(before).1 else panic("the page lacks {before}")).cut_text(after).0
 }
 
-fn number(text: Str) -> Int { text.to_int() else panic("{text} isn't a number") }
+pub fn number(text: Str) -> Int { text.to_int() else panic("{text} isn't a number") }
 
-fn attribute(element: Str, name: Str) -> Int { number(between(element, " {name}='", "'")) }
+pub fn attribute(element: Str, name: Str) -> Int { number(between(element, " {name}='", "'")) }
+
+// Returns the square that a point is in, which may be outside the maze.
+pub fn spot_at(x: Int, y: Int) -> Spot {
+  (x.floor_div(100) * 100 + 50, y.floor_div(100) * 100 + 50)
+}
 
 // Returns the square that a coin is drawn in.
 fn coin(picture: Str, class: Str) -> Spot {
   place = between(picture, "class='{class}' transform='translate(", ")").words().map(number)
-  (place[0] / 100 * 100 + 50, place[1] / 100 * 100 + 50)
+  spot_at(place[0], place[1])
 }
 
 // Returns all that's written on a page, in order, wherever its lines are broken.
@@ -70,14 +75,6 @@ pub fn tables_on(page: Str, min_squares: Int = 16) -> List<Table> {
     }
   })
 }
-
-// Returns the turn's number and the words for both coins, from each line under a map of the key.
-pub fn lines_on(panel: Str) -> List<List<Text>> {
-  rows = panel.split_text("<g class='turn'").list()[2..].map(row => row.cut_text("</g>").0)
-  rows.map(row => row.split_text("<text").list()[1..].map(cell => "{between(cell, ">", "<")}"))
-}
-
-pub fn name(spot: Spot) -> Text { "{"ABCDEFGHIJ".char_list()[spot.0 / 100]}{spot.1 / 100 + 1}" }
 
 // Draws the maze as text, in the form that src/sketch.tests reads.
 pub fn Table.sketch(self) -> Text {
