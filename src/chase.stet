@@ -64,6 +64,9 @@ pub fn slime_steps(maze: Maze, slime: Square, reader: Square) -> (Square, Square
 // Plays the reader's half of a turn, and takes no notice of the slime.
 pub fn move_reader(maze: Maze, position: Position, move: Move) -> Outcome {
   claim result is not :caught
+  claim (result is :forbidden) == (move is :step(side) and maze.has_wall(position.reader, side))
+  claim (result is :escaped)
+    == (position.reader == maze.exit.square and move == :step(maze.exit.side))
   claim if result is :continues(after) {
     after.slime == position.slime and match move {
       :step(side) => after.reader.column == position.reader.column + side.dx
@@ -81,9 +84,7 @@ pub fn move_reader(maze: Maze, position: Position, move: Move) -> Outcome {
 pub fn take_turn(maze: Maze, position: Position, move: Move) -> Outcome {
   // The only way out is through the gap, and no step crosses a wall.
   claim (result is :escaped)
-    == (move == :step(maze.exit.side)
-      and position.reader == maze.exit.square
-      and maze.is_outer(maze.exit))
+    == (position.reader == maze.exit.square and move == :step(maze.exit.side))
   claim (result is :forbidden) == (move is :step(side) and maze.has_wall(position.reader, side))
 
   // If play goes on, the coins never met: not as the reader moved, nor at either of the slime's
@@ -118,6 +119,16 @@ pub fn take_turn(maze: Maze, position: Position, move: Move) -> Outcome {
 // Whether a turn left the slime in a pocket, unable to take even one step.
 pub fn is_trapped(maze: Maze, before: Position, after: Position) -> Bool {
   after.slime == before.slime and maze.is_pocket(after.slime)
+}
+
+// The slime is trapped just when it's in a pocket, and has a wall on each side that faces the
+// reader.
+pub proof fn walls_do_the_trapping(maze: Maze, before: Position, move: Move, after: Position) {
+  require before.is_playable(maze) and take_turn(maze, before, move) == :continues(after)
+
+  claim is_trapped(maze, before, after)
+    == (maze.is_pocket(before.slime)
+      and follows_habit(maze, before.slime, after.reader, before.slime))
 }
 
 // The real game, and two altered ones that show whether a maze needs any cunning.
