@@ -1,12 +1,18 @@
 # Notes
 
 ## Open questions about the spec
+- **May a seed change its maze, if that maze broke a rule?** Here it may, so rule 5 outranks rule 7.
+  Up to commit b626438, about 1 seed in 2,000 gave a maze that could be won with no lure, such as
+  `--seed 3 --width 10 --height 5`. Just those seeds now give another maze. To get the key for such
+  a page, build that commit.
 - **When has the reader escaped?** The spec doesn't say. Here the exit is a gap in the outer wall,
   and stepping through it takes a turn and ends the game. So the slime still gets its two steps
   while the reader stands beside the gap.
 - **What is a pocket?** Here it's a square with walls on three sides, counting the outer wall. The
-  slime is trapped there if it can't move at all for a whole turn. The spec only says to seek mazes
-  that need this, and the program gives out no others.
+  slime is trapped there if it can't move at all for a whole turn.
+- **What is a lure?** Here the slime has to walk into the pocket that traps it. Sitting where it
+  started doesn't count, but being led back there does. The spec only says to seek mazes that need a
+  lure, and the program gives out no others.
 - **Which shortest route?** There may be several. A maze is rejected if any one of them succeeds.
 - **How large may a maze be?** The spec gives no sizes, but coins have to fit on the squares of one
   printed page. So each side has at most 10 squares. It has at least 4, to leave room for a lure.
@@ -17,7 +23,7 @@
    not even between its two steps.
 3. Nobody can get out in fewer turns than the key.
 4. I can't win by simply walking a shortest route to the exit, whichever one I pick.
-5. I can't win without trapping the slime in a pocket.
+5. I can't win without luring the slime into a pocket, and trapping it there.
 6. The page and the key show the very maze that was solved, and the key shows both routes in full.
 7. The same seed and options give me the same maze again, so I can print its key later. That holds
    across versions too, so the designer's edits and weights are fixed.

@@ -131,8 +131,9 @@ pub proof fn walls_do_the_trapping(maze: Maze, before: Position, move: Move, aft
       and follows_habit(maze, before.slime, after.reader, before.slime))
 }
 
-// The real game, and two altered ones that show whether a maze needs any cunning.
-pub type Game = real | without_slime | without_traps
+// The real game, and two altered ones that show whether a maze needs any cunning. The last
+// forbids a turn that traps the slime, unless play could get there before the slime has ever moved.
+pub type Game = real | without_slime | without_lures(unmoved: Set<Position>)
 
 pub fn Game.turn(self, maze: Maze, position: Position, move: Move) -> Outcome {
   // The claims about a puzzle are stated in these two games, so they rest on the rules above.
@@ -141,8 +142,8 @@ pub fn Game.turn(self, maze: Maze, position: Position, move: Move) -> Outcome {
 
   if self is :without_slime { return move_reader(maze, position, move) }
   outcome = take_turn(maze, position, move)
-  if self is :without_traps and outcome is :continues(after) and is_trapped(maze, position, after) {
-    return :forbidden
+  if self is :without_lures(unmoved) and outcome is :continues(after) {
+    if is_trapped(maze, position, after) and not unmoved.has(after) { return :forbidden }
   }
 
   outcome

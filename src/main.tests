@@ -85,10 +85,8 @@ test "the key never replaces the page" with scenarios {
   })
 }
 
-test "someone with only the two pages finds that every rule holds" with scenarios {
-  set_time_limit(120s)
-  (width, height) = each((4, 4), (7, 7), (10, 4), (5, 10))
-  options = "--width {width} --height {height} --level {each(Level.all).name} --seed {each(0..2)}"
+fn check_pages(width: Int, height: Int, level: Level, seed: Int) {
+  options = "--width {width} --height {height} --level {level.name} --seed {seed}"
   with_tool(() => {
     page = run_command("{options} -k key.svg").stdout
     [maze] = tables_on(page) else panic("the page should have one maze")
@@ -100,6 +98,16 @@ test "someone with only the two pages finds that every rule holds" with scenario
 
     // So a shortest walk takes fewer turns than any win.
     expect maze.can_win(turns - 1, has_slime: false)
-    expect not maze.can_win(Int.max_value(), may_trap: false)
+    expect not maze.can_win(Int.max_value(), may_lure: false)
   })
+}
+
+test "someone with only the two pages finds that every rule holds" with scenarios {
+  set_time_limit(120s)
+  (width, height) = each((4, 4), (7, 7), (10, 4), (5, 10))
+  check_pages(width, height, each(Level.all), each(0..2))
+}
+
+test "a seed whose best draft needs no lure gives one that does" with scenarios {
+  check_pages(10, 5, :medium, 3)
 }

@@ -1,6 +1,7 @@
 // Decides whether a maze is worth printing. The pages take only a Puzzle, so whatever the designer
 // does, they can't show a maze that breaks these rules.
-import ./chase { Move, Position, escapes, is_trapped, play }
+import ./chase { Move, Position, escapes }
+import ./lure { lures_slime, needs_lure }
 import ./maze { Maze }
 import ./search { quickest_escape }
 
@@ -18,25 +19,15 @@ pub type Puzzle {
     if is_shortest_walk(@maze, @start, walk) { not escapes(:real, @maze, @start, walk) }
   }
   claim every moves: List<Move> {
-    if escapes(:real, @maze, @start, moves) { traps_slime(@maze, @start, moves) }
+    if escapes(:real, @maze, @start, moves) { lures_slime(@maze, @start, moves) }
   }
 
-pub type Rejection = no_escape | walking_succeeds | needs_no_trap
+pub type Rejection = no_escape | walking_succeeds | needs_no_lure
 
 pub spec fn is_shortest_walk(maze: Maze, start: Position, walk: [Move]) -> Bool {
   escapes(:without_slime, maze, start, walk) and every other: List<Move> {
     if escapes(:without_slime, maze, start, other) { walk.size <= other.size }
   }
-}
-
-// Whether one of these turns leaves the slime trapped in a pocket.
-pub spec fn traps_slime(maze: Maze, start: Position, moves: [Move]) -> Bool {
-  if moves.size == 0 { return false }
-  earlier = moves[..moves.size - 1]
-  traps_slime(maze, start, earlier)
-    or (play(:real, maze, start, earlier) is :continues(before)
-      and play(:real, maze, start, moves) is :continues(after)
-      and is_trapped(maze, before, after))
 }
 
 pub fn Puzzle.new(maze: Maze, start: Position) -> Puzzle {
@@ -53,20 +44,7 @@ pub fn Puzzle.new(maze: Maze, start: Position) -> Puzzle {
 
   // If any of the shortest walks got past the slime, the key would be as short as they are.
   if key.moves.size <= walk.moves.size { fail Rejection.walking_succeeds }
-  if quickest_escape(:without_traps, maze, start) is not none { fail Rejection.needs_no_trap }
-
-  prove every moves: List<Move> {
-    if escapes(:real, maze, start, moves) { traps_slime(maze, start, moves) }
-  } by {
-    same_until_trapped(maze, start, moves)
-  }
+  if not needs_lure(maze, start) { fail Rejection.needs_no_lure }
 
   Puzzle { maze, start, key: key.moves }
-}
-
-proof fn same_until_trapped(maze: Maze, start: Position, moves: [Move]) {
-  claim traps_slime(maze, start, moves)
-    or play(:without_traps, maze, start, moves) == play(:real, maze, start, moves)
-
-  if moves.size > 0 { same_until_trapped(maze, start, moves[..moves.size - 1]) }
 }

@@ -39,5 +39,46 @@ test "a maze is rejected if a mere corner holds the slime" {
     |               |
     +---+---+---+---+
     """
-  expect judge(drawing) fails :needs_no_trap
+  expect judge(drawing) fails :needs_no_lure
+}
+
+// The program once printed this maze, for --seed 3 --width 10 --height 5.
+test "a maze is rejected if the slime need only sit in the pocket where it starts" {
+  drawing = """
+    +---+---+---+---+---+---+---+---+---+---+
+    |           |                           |
+    +   +---+   +   +   +   +---+   +   +---+
+    |       |           |                   |
+    +---+   +---+   +   +   +---+   +   +   +
+    | S |           |         R |           |
+    +   +   +   +   +   +   +   +   +---+   +
+    |           |       |       |   |       |
+    +   +---+   +   +   +---+   +---+   +   +
+    |       |   |   |   |               |   |
+    +---+   +---+---+---+---+---+---+---+---+
+    """
+  expect judge(drawing) fails :needs_no_lure
+}
+
+test "a maze is accepted if the slime has to be lured back into the pocket where it starts" {
+  drawing = """
+    +---+---+---+---+---+---+
+    |                     S |
+    +   +   +   +   +   +---+
+    |       |               |
+    +   +---+   +   +---+   +
+                            |
+    +   +   +---+   +   +   +
+    |   |       |   |   |   |
+    +---+   +---+   +   +---+
+    |           |   |       |
+    +   +   +   +---+   +   +
+    |   |   |   |   |       |
+    +   +---+   +   +   +   +
+    | R |           |       |
+    +---+   +   +   +   +   +
+    |           |           |
+    +---+---+---+---+---+---+
+    """
+  expect judge(drawing).key.size == 28
 }

@@ -6,7 +6,7 @@ pub type Spot = (Int, Int)
 pub data Table { size: (Int, Int), wall_middles: Set<Spot>, you: Spot, slime: Spot }
 
 // The state of a game that's still going on.
-data Coins { you: Spot, slime: Spot }
+data Coins { you: Spot, slime: Spot, has_slime_moved: Bool = false }
 
 // The rules that this model plays by, word for word. `go`, `chase` and `can_win` are written from
 // them, so if the page's words change, read those three again before changing these to match.
@@ -129,7 +129,7 @@ pub fn Table.chase(self, slime: Spot, you: Spot) -> Spot {
 }
 
 // Plays every game at once, and returns whether one of them is won within this many turns.
-pub fn Table.can_win(self, turns: Int, has_slime: Bool = true, may_trap: Bool = true) -> Bool {
+pub fn Table.can_win(self, turns: Int, has_slime: Bool = true, may_lure: Bool = true) -> Bool {
   var games = Set.of([Coins { you: @you, slime: @slime }])
   for _ in 0..turns {
     var next_games = copy games
@@ -145,8 +145,10 @@ pub fn Table.can_win(self, turns: Int, has_slime: Bool = true, may_trap: Bool = 
         midway = @chase(game.slime, you)
         slime = @chase(midway, you)
         if [game.slime, midway, slime].has(you) { continue }
-        if may_trap or slime != game.slime or not @is_pocket(slime) {
-          next_games.add(Coins { you, slime })
+        is_lured = game.has_slime_moved and slime == game.slime and @is_pocket(slime)
+        if may_lure or not is_lured {
+          has_slime_moved = game.has_slime_moved or slime != game.slime
+          next_games.add(Coins { you, slime, has_slime_moved })
         }
       }
     }
