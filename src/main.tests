@@ -90,7 +90,7 @@ fn check_pages(width: Int, height: Int, level: Level, seed: Int) {
   with_tool(() => {
     page = run_command("{options} -k key.svg").stdout
     [maze] = tables_on(page) else panic("the page should have one maze")
-    expect maze.size == (100 * width, 100 * height)
+    expect maze.size == (100 * width, 100 * height) and maze.is_connected()
 
     turns = follow_key(maze, read_file("key.svg") else panic("there's no key"))
     expect page.contains("in {turns} turns?")

@@ -1,4 +1,7 @@
+import ./board
+import ./random_maze { random_maze }
 import ./sketch { hopeless, moves_of, one_lure, sketch }
+import ./tabletop { Table }
 
 fn judge(drawing: Str) -> Puzzle {
   (maze, start) = sketch(drawing)
@@ -81,4 +84,37 @@ test "a maze is accepted if the slime has to be lured back into the pocket where
     +---+---+---+---+---+---+
     """
   expect judge(drawing).key.size == 28
+}
+
+type Verdict = accepted(turns: Int) | rejected(Rejection)
+
+fn verdict_on(maze: Maze, start: Position) -> Verdict {
+  puzzle = Puzzle(maze, start) catch Rejection(reason) { return :rejected(reason) }
+  :accepted(puzzle.key.size)
+}
+
+fn models_verdict(table: Table) -> Verdict {
+  if not table.can_win(Int.max_value()) { return :rejected(:no_escape) }
+  var turns = 1
+  while not table.can_win(turns) { turns += 1 }
+  if not table.can_win(turns - 1, has_slime: false) { return :rejected(:walking_succeeds) }
+  if table.can_win(Int.max_value(), may_lure: false) { return :rejected(:needs_no_lure) }
+  :accepted(turns)
+}
+
+// The claims say that an accepted maze is good. This also shows that a good one is accepted.
+test "the tabletop model gives the same verdict on thousands of random mazes" {
+  set_time_limit(120s)
+  var verdicts = List<Verdict>()
+  for seed in 0..4000 {
+    (maze, start) = random_maze(4 + seed % 3, 4 + seed % 2, u64(seed))
+    drawn = tabletop.table_in("{board.draw(maze).text()}{board.coins(start).text()}")
+    verdict = verdict_on(maze, start)
+    expect (seed, verdict) == (seed, models_verdict(drawn))
+    expect (seed, maze.is_connected()) == (seed, drawn.is_connected())
+    verdicts.push(verdict)
+  }
+
+  expect verdicts.count(verdict => verdict is :accepted(_)) >= 10
+  expect Rejection.all.all(reason => verdicts.count(verdict => verdict == :rejected(reason)) >= 10)
 }

@@ -55,25 +55,35 @@ pub fn words_on(page: Str) -> Text {
 // Returns each picture of a maze on a page, in order. One of the rules' pictures has four squares.
 pub fn tables_on(page: Str, min_squares: Int = 16) -> List<Table> {
   pictures = page.split_text("<svg x=").list()
-  pictures.filter(picture => picture.count("class='floor") >= min_squares).map(picture => {
-    var size = (0, 0), wall_middles = Set<Spot>()
-    for element in picture.split('<') {
-      if element.starts_with("rect class='floor") {
-        size = (attribute(element, "x") + 100, attribute(element, "y") + 100)
-      } else if element.starts_with("line class='wall'") {
-        x = (attribute(element, "x1") + attribute(element, "x2")) / 2
-        y = (attribute(element, "y1") + attribute(element, "y2")) / 2
-        wall_middles.add((x, y))
-      }
-    }
+  pictures.filter(picture => picture.count("class='floor") >= min_squares).map(table_in)
+}
 
-    Table {
-      size,
-      wall_middles,
-      you: coin(picture, "reader-coin"),
-      slime: coin(picture, "slime-coin"),
+pub fn table_in(picture: Str) -> Table {
+  var size = (0, 0), wall_middles = Set<Spot>()
+  for element in picture.split('<') {
+    if element.starts_with("rect class='floor") {
+      size = (attribute(element, "x") + 100, attribute(element, "y") + 100)
+    } else if element.starts_with("line class='wall'") {
+      wall_middles.add(middle_of_wall(element))
     }
-  })
+  }
+
+  Table {
+    size,
+    wall_middles,
+    you: coin(picture, "reader-coin"),
+    slime: coin(picture, "slime-coin"),
+  }
+}
+
+// A wall has to run from one corner of a square to the next, or a reader couldn't tell what it
+// blocks.
+fn middle_of_wall(line: Str) -> Spot {
+  [x1, y1, x2, y2] =
+    ["x1", "y1", "x2", "y2"].map(name => attribute(line, name)) else panic("a line has two ends")
+  expect [x1, y1, x2, y2].all(place => place % 100 == 0)
+  expect (x2 - x1).abs() + (y2 - y1).abs() == 100
+  ((x1 + x2) / 2, (y1 + y2) / 2)
 }
 
 // Draws the maze as text, in the form that src/sketch.tests reads.
@@ -110,6 +120,21 @@ pub fn Table.is_outside(self, spot: Spot) -> Bool {
 
 pub fn Table.is_pocket(self, spot: Spot) -> Bool {
   moves.count(((_, dx, dy)) => @go(spot, dx, dy) is none) == 3
+}
+
+// Whether every square can be walked to from yours.
+pub fn Table.is_connected(self) -> Bool {
+  var reached = Set.of([@you])
+  squares = @size.0 * @size.1 / 10_000
+  for _ in 0..squares {
+    for spot in reached.keys() {
+      for (_, dx, dy) in moves {
+        if @go(spot, dx, dy) is some(to) and not @is_outside(to) { reached.add(to) }
+      }
+    }
+  }
+
+  reached.size == squares
 }
 
 pub fn Table.chase(self, slime: Spot, you: Spot) -> Spot {
