@@ -1,6 +1,7 @@
 // These tests run the real main on a simulated machine.
 import server/scenarios { CommandResult, read_file, run_command }
 import ./key_reader { follow_key }
+import ./layout
 import ./tabletop { tables_on }
 
 const small = "--width 4 --height 5"
@@ -64,6 +65,17 @@ test "a page that can't be saved is reported" with scenarios {
   })
 }
 
+test "a key that can't be saved is reported, and the page is kept" with scenarios {
+  with_tool(() => {
+    expect run_command("{small} --seed 3 -o maze.svg -k missing/key.svg") == CommandResult {
+      exit_code: 1,
+      stderr: "slime: \"missing/key.svg\": no such file or folder\n",
+    }
+
+    expect read_file("maze.svg") == run_command("{small} --seed 3").stdout
+  })
+}
+
 test "the key is saved only on request, and can be made later from the seed" with scenarios {
   with_tool(() => {
     expect run_command("{small} --seed 3 -o maze.svg --key key.svg") == CommandResult {}
@@ -87,12 +99,18 @@ test "the key never replaces the page" with scenarios {
 
 fn check_pages(width: Int, height: Int, level: Level, seed: Int) {
   options = "--width {width} --height {height} --level {level.name} --seed {seed}"
+  footer = ">slime --seed {seed} --width {width} --height {height} --level {level.name}<"
   with_tool(() => {
     page = run_command("{options} -k key.svg").stdout
     [maze] = tables_on(page) else panic("the page should have one maze")
     expect maze.size == (100 * width, 100 * height) and maze.is_connected()
 
-    turns = follow_key(maze, read_file("key.svg") else panic("there's no key"))
+    key = read_file("key.svg") else panic("there's no key")
+    layout.check_page(page)
+    layout.check_key(key)
+
+    turns = follow_key(maze, key)
+    expect key.contains("takes {turns} turns.") and key.contains(footer) and page.contains(footer)
     expect page.contains("in {turns} turns?")
     expect maze.can_win(turns) and not maze.can_win(turns - 1)
 

@@ -1,0 +1,114 @@
+// Checks that what's drawn on a page can be seen there. It calls none of the program's code.
+import ./tabletop { Table, between, number, spot_at, table_in }
+
+data Area { x: Int, y: Int, width: Int, height: Int }
+
+fn Area.holds(self, x: Int, y: Int) -> Bool { @x <= x <= @x + @width and @y <= y <= @y + @height }
+
+fn Area.comes_before(self, next: Area) -> Bool {
+  @y + @height <= next.y or (@y == next.y and @x + @width <= next.x)
+}
+
+fn numbers_in(text: Str) -> List<Int> { text.words().map(number) }
+
+// Returns the part of a picture that shows.
+fn view_of(picture: Str) -> Area {
+  [x, y, width, height] = numbers_in(between(picture, "viewBox=\"", "\"")) else panic("bad view")
+  Area { x, y, width, height }
+}
+
+// A browser shows an error in place of a file whose elements aren't properly nested.
+fn check_nesting(page: Str) {
+  var open = List<Text>()
+  for element in page.split('<').list()[1..] {
+    (tag, some(_)) = element.cut('>') else panic("a tag isn't finished")
+    if tag.strip_prefix("/") is some(name) {
+      expect open.pop() == name
+    } else if not tag.ends_with("/") {
+      open.push(tag.cut(' ').0)
+    }
+  }
+
+  expect open.is_empty()
+}
+
+// Without its style, a wall or a route is invisible, and a floor is black.
+fn check_styles(page: Str) {
+  style = between(page, "<style>", "</style>")
+  for rest in page.split_text("class='").list()[1..] {
+    for class in rest.cut('\'').0.words() {
+      expect class.ends_with("-coin") or style.contains(".{class} ")
+    }
+  }
+
+  expect between(style, ".wall \{", "}").contains("stroke: #22303a; stroke-width: 10;")
+  expect between(style, "\n  .route \{", "}").contains("fill: none; stroke: currentColor;")
+
+  // The key's legend promises these two.
+  expect between(style, ".for-slime .route \{", "}").contains("stroke-dasharray")
+  expect between(style, ".trap \{", "}").contains("fill: #c5eab2;")
+}
+
+// The whole maze shows, with its labels and numbers.
+fn check_view(picture: Str, maze: Table) {
+  view = view_of(picture)
+  expect view.holds(0, 0) and view.holds(maze.size.0, maze.size.1)
+  for element in picture.cut_text("</svg>").0.split('<') {
+    if element.starts_with("text") {
+      expect view.holds(tabletop.attribute(element, "x"), tabletop.attribute(element, "y"))
+    }
+  }
+}
+
+// The arrow points straight out through the gap.
+fn check_arrow(picture: Str, maze: Table) {
+  ends = between(picture, "class='arrow' d='M", "M").replace("L", " ")
+  [tail_x, tail_y, tip_x, tip_y] = numbers_in(ends) else panic("an arrow has two ends")
+  (dx, dy) = ((tip_x - tail_x).sign(), (tip_y - tail_y).sign())
+  outside = spot_at(tip_x, tip_y)
+  inside = (outside.0 - 100 * dx, outside.1 - 100 * dy)
+  expect dx.abs() + dy.abs() == 1 and view_of(picture).holds(tip_x, tip_y)
+  expect maze.is_outside(outside) and not maze.is_outside(inside)
+  expect maze.go(inside, dx, dy) == outside
+}
+
+// Returns the room that a panel's map and lines take. `before` ends with the tag that places it.
+fn area_of(before: Str, panel: Str) -> Area {
+  [x, y] = numbers_in(before.cut_last('(').1?.cut(')').0 else panic("a panel has no place"))
+    else panic("a place has two numbers")
+  var bottom = number(between(panel, "height=\"", "\""))
+  for line in panel.split_text("<g class='turn'").list()[1..] {
+    baseline = number(between(line, "translate(0 ", ")"))
+    expect baseline >= bottom + 30  // That's the size of the type.
+    bottom = baseline
+  }
+
+  Area { x, y, width: number(between(panel, "width=\"", "\"")), height: bottom }
+}
+
+pub fn check_page(page: Str) {
+  check_nesting(page)
+  check_styles(page)
+  picture = page.split_text("<svg x=").list()[1]
+  check_view(picture, table_in(picture))
+  check_arrow(picture, table_in(picture))
+}
+
+// The panels show in full, and go from left to right and then down, without overlapping.
+pub fn check_key(key: Str) {
+  check_nesting(key)
+  check_styles(key)
+  pictures = key.split_text("<svg x=").list()
+  view = view_of(pictures[1])
+  var earlier = List<Area>()
+  for at in 2..pictures.size {
+    panel = pictures[at]
+    check_view(panel, table_in(panel))
+    if at < pictures.size - 1 { check_arrow(panel, table_in(panel)) }
+
+    area = area_of(pictures[at - 1], panel)
+    expect view.holds(area.x, area.y) and view.holds(area.x + area.width, area.y + area.height)
+    expect earlier.all(other => other.comes_before(area))
+    earlier.push(area)
+  }
+}
