@@ -22,6 +22,7 @@ pub fn Recipe.wanted_turns(self) -> Int { (@width + @height) * @level.turns_per_
 
 // A maze in the making. It has an escape, but may not need a lure yet.
 type Draft { maze: Maze, start: Position, score: Int }
+  claim @start.is_playable(@maze)
 
 const edits_per_attempt = 20_000
 
@@ -97,7 +98,8 @@ fn random_outer_edge(maze: Maze, edit rng: Rng) -> Edge {
 }
 
 // Scores how much fun a maze would be, or returns none if it can't be played. The weights were
-// chosen by looking at the mazes that they give.
+// chosen by looking at the mazes that they give. Printed pages rely on them now, as on the edits
+// above: with other weights, a footer's seed would give another maze, and the wrong key.
 fn appraise(maze: Maze, start: Position, recipe: Recipe) -> Draft? {
   if not start.is_playable(maze) or not maze.is_connected() { return none }
   escape = try quickest_escape(:real, maze, start)

@@ -31,7 +31,7 @@ pub spec fn is_shortest_walk(maze: Maze, start: Position, walk: [Move]) -> Bool 
 }
 
 pub fn Puzzle.new(maze: Maze, start: Position) -> Puzzle {
-  require start.is_playable(maze)
+  proved require start.is_playable(maze)
   claim if succeeds { result.maze == maze and result.start == start }
 
   // A maze is only called hopeless if it is.
