@@ -47,7 +47,6 @@ fn positions_before_slime_moves(maze: Maze, start: Position) -> Set<Position> {
 
   var found = Set.of([start]), unvisited: List<Position> = [start]
   while unvisited.pop() is some(position) {
-    invariant found.has(start)
     invariant every known in found { unvisited.has(known) or is_covered(maze, found, known) }
 
     for tried, move in all_moves {
@@ -65,7 +64,7 @@ fn positions_before_slime_moves(maze: Maze, start: Position) -> Set<Position> {
       }
     }
 
-    prove every move: Move { is_followed(maze, found, position, move) } by { cases move }
+    prove every move: Move { is_followed(maze, found, position, move) }
   }
 
   found

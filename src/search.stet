@@ -26,6 +26,7 @@ pub fn quickest_escape(game: Game, maze: Maze, start: Position) -> Escape? {
   var numbers = Map<Position, Size>(), at = 0
   numbers[start] = 0
   while at < visits.size {
+    // Each visit can be reached, and in the number of turns that it records.
     invariant 0 <= at <= visits.size and is_tree(game, maze, start, visits)
     invariant is_index(numbers, visits) and is_in_order(visits)
     invariant if at < visits.size { visits[visits.size - 1].turns <= visits[at].turns + 1 }
@@ -34,6 +35,8 @@ pub fn quickest_escape(game: Game, maze: Maze, start: Position) -> Escape? {
     visit = visits[at]
     for tried, move in all_moves {
       invariant at < visits.size and visits[at] == visit and is_tree(game, maze, start, visits)
+
+      // A new visit goes last, and takes no fewer turns than any before it.
       invariant is_index(numbers, visits) and is_in_order(visits)
       invariant visits[visits.size - 1].turns <= visit.turns + 1
       invariant every i in 0..at { is_expanded(game, maze, visits, numbers, i) }
