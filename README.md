@@ -25,24 +25,43 @@ largest maze takes about two seconds.
 src/designer.stet starts with an empty room, and makes thousands of small edits to the walls, the
 exit and the coins. After each, src/search.stet searches the positions of both coins together, under
 the rules in src/chase.stet. The designer favors mazes with long detours, several pockets and many
-false trails, and src/puzzle.stet decides whether one may be printed.
+false trails, and src/puzzle.stet decides whether one may be printed. Any change to the designer's
+edits or weights would give an old footer another maze, so the tests refuse it.
 
 ## What's proved
 For every maze that's given to the pages:
+- The outer wall is whole but for one gap. A wall blocks both ways, and adding or removing one
+  changes no other.
+- The coins start on different squares inside the maze.
 - Each of the slime's steps is the one that its habit gives.
 - The key gets out through the gap. It never crosses a wall or shares a square with the slime, even
   between the slime's two steps.
 - No escape takes fewer turns than the key.
 - None of the shortest walks to the exit succeeds.
-- Every escape leaves the slime trapped in a pocket for at least one turn.
-- The turns that are handed to the key's page are the key's own, and dividing them among its maps
-  loses none.
+- Every escape lures the slime: it walks into a pocket, and is then trapped there for at least one
+  turn. Sitting where it started doesn't count.
+- A pocket has just one open side, and the slime counts as trapped there just when its habit allows
+  it no step.
+- A replay of the key has the key's own turns, and dividing them among the maps loses none.
+
+The proofs stop where the drawing begins, and say nothing about the SVG or its English. The habit
+that they mean is `follows_habit` in src/chase.stet. They also don't say that a good maze is ever
+found or accepted.
 
 ## What's only tested
-- The parts that those proofs build on: where the walls are, and what counts as trapped in a pocket.
-- The pages. A separate model reads the two SVG files, follows the key by the printed rules, and
-  searches for a quicker or easier way out. The habit's English was compared with the code by eye.
+- **The pages.** A separate model reads the two SVG files for 25 mazes. It follows the key by the
+  maps' own labels, checks each line, route, number and tinted pocket, and searches for a quicker
+  way out or one with no lure. It also checks that no map is cropped or overlaps another. The drawn
+  walls are checked on random mazes too. No test renders a page.
+- **The printed rules.** They have to match, word for word, the ones that the model was written
+  from. That those words mean what the model and `follows_habit` do was checked by eye.
+- **That a footer gives the same maze again,** for 50 seeds at every level, width and height. They
+  are in src/known_mazes.txt and test/known_seeds.sh. NOTES.md tells of the few seeds that changed.
+- That a good maze is accepted. The model gives the same verdict on 4,000 random ones.
+- That every square can be walked to.
 - That the designer finishes, and how near it comes to the level's length.
-- That a seed gives the same maze again, and the command line.
+- The command line.
 
-That the coins start on different squares inside the maze is checked at run time.
+## What's checked at run time
+That the designer edits only inner walls, and puts the exit only in the outer wall. If it didn't,
+the program would stop without printing a maze.
