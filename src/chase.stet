@@ -133,7 +133,7 @@ pub proof fn walls_do_the_trapping(maze: Maze, before: Position, move: Move, aft
 
 // The real game, and two altered ones that show whether a maze needs any cunning. The last
 // forbids a turn that traps the slime, unless play could get there before the slime has ever moved.
-pub type Game = real | without_slime | without_lures(unmoved: Set<Position>)
+pub type Game = real | without_slime | without_lures(unmoved: List<Position>)
 
 pub fn Game.turn(self, maze: Maze, position: Position, move: Move) -> Outcome {
   // The claims about a puzzle are stated in these two games, so they rest on the rules above.

@@ -42,29 +42,25 @@ pub fn needs_lure(maze: Maze, start: Position) -> Bool {
 }
 
 // Returns every position that play can reach while the slime stays where it started.
-fn positions_before_slime_moves(maze: Maze, start: Position) -> Set<Position> {
+fn positions_before_slime_moves(maze: Maze, start: Position) -> List<Position> {
   claim result.has(start) and every position in result { is_covered(maze, result, position) }
 
-  var found = Set.of([start]), unvisited: List<Position> = [start]
-  while unvisited.pop() is some(position) {
-    invariant every known in found { unvisited.has(known) or is_covered(maze, found, known) }
+  var found: List<Position> = [start], at = 0
+  while at < found.size {
+    invariant 0 <= at <= found.size and found.has(start)
+    invariant every i in 0..at { is_covered(maze, found, found[i]) }
 
+    position = found[at]
     for tried, move in all_moves {
-      invariant found.has(start)
-      invariant every known in found {
-        known == position or unvisited.has(known) or is_covered(maze, found, known)
-      }
-
+      invariant at < found.size and found[at] == position and found.has(start)
+      invariant every i in 0..at { is_covered(maze, found, found[i]) }
       invariant every k in 0..tried { is_followed(maze, found, position, all_moves[k]) }
 
       :continues(next) = take_turn(maze, position, move) else continue
-      if next.slime == position.slime and not found.has(next) {
-        found.add(next)
-        unvisited.push(next)
-      }
+      if next.slime == position.slime and not found.has(next) { found.push(next) }
     }
 
-    prove every move: Move { is_followed(maze, found, position, move) }
+    at += 1
   }
 
   found

@@ -11,7 +11,7 @@ test "the quickest escape may begin by walking away from the exit" {
 
 test "without the slime it's a plain walk, and without lures there may be no escape" {
   expect quickest(:without_slime, one_lure) == moves_of("right right down right")
-  expect quickest(:without_lures(Set()), one_lure) is none
+  expect quickest(:without_lures([]), one_lure) is none
 }
 
 test "an open room has no escape" { expect quickest(:real, hopeless) is none }

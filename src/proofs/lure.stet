@@ -2,7 +2,7 @@
 part of lure
 
 // If the slime sits through this move, the position that it leads to has been found.
-spec fn is_followed(maze: Maze, found: Set<Position>, position: Position, move: Move) -> Bool {
+spec fn is_followed(maze: Maze, found: List<Position>, position: Position, move: Move) -> Bool {
   if take_turn(maze, position, move) is :continues(next) and next.slime == position.slime {
     found.has(next)
   } else {
@@ -10,11 +10,11 @@ spec fn is_followed(maze: Maze, found: Set<Position>, position: Position, move: 
   }
 }
 
-spec fn is_covered(maze: Maze, found: Set<Position>, position: Position) -> Bool {
+spec fn is_covered(maze: Maze, found: List<Position>, position: Position) -> Bool {
   every move: Move { is_followed(maze, found, position, move) }
 }
 
-proof fn same_until_lured(maze: Maze, start: Position, unmoved: Set<Position>, moves: [Move]) {
+proof fn same_until_lured(maze: Maze, start: Position, unmoved: List<Position>, moves: [Move]) {
   require unmoved.has(start) and every position in unmoved { is_covered(maze, unmoved, position) }
   claim lures_slime(maze, start, moves)
     or play(:without_lures(unmoved), maze, start, moves) == play(:real, maze, start, moves)
