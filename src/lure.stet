@@ -47,14 +47,12 @@ fn positions_before_slime_moves(maze: Maze, start: Position) -> List<Position> {
 
   var found: List<Position> = [start], at = 0
   while at < found.size {
-    invariant 0 <= at <= found.size and found.has(start)
     invariant every i in 0..at { is_covered(maze, found, found[i]) }
 
     position = found[at]
-    for tried, move in all_moves {
+    for move in all_moves {
       invariant at < found.size and found[at] == position and found.has(start)
       invariant every i in 0..at { is_covered(maze, found, found[i]) }
-      invariant every k in 0..tried { is_followed(maze, found, position, all_moves[k]) }
 
       :continues(next) = take_turn(maze, position, move) else continue
       if next.slime == position.slime and not found.has(next) { found.push(next) }
