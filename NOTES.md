@@ -34,6 +34,7 @@
 - Every square can be walked to, so no part of a maze is sealed off.
 - The key is always one page, so a long one is printed smaller. It begins a new map after seven
   turns, or when a coin comes back to a square. The step through the gap joins the last map.
-- The page is written before the key. If `--key` is the same file as `--out`, the page stays and the
-  key isn't saved.
-- The exit code is 2 for that or for a wrong option, and 1 if a page can't be written.
+- The page is written before the key. If `--key` leads to the page's file by any name, the page
+  stays and the key isn't saved. For a page that's printed, that file is standard output.
+- The exit code is 2 for that or for a wrong option, 1 if a page can't be written, and 141 if the
+  pipe that it's printed to has closed.

@@ -22,20 +22,28 @@ Options is cli.Cli {
 // A random seed is short enough to type back in from a printed page.
 const random_seed_count = 1_000_000_000
 
-type KeyWouldReplacePage {}
+type KeySharesPagesFile {}
 
 fn run(options: Options) {
   seed = options.seed else u64(Random.below(random_seed_count))
   recipe = Recipe { width: options.width, height: options.height, level: options.level, seed }
   puzzle = designer.design(recipe)
   out = options.out?.path()
+  page: Path = out else "/dev/stdout"
+
+  // Saving puts a new file in place of the old, and standard output may still lead to the old one.
+  old_file = if options.key is none { none } else { io.stat(page) }
   io.save_or_print(out, add => add(puzzle_page.draw(puzzle, recipe)))
 
   key = options.key?.path() else return
 
   // Two names can only be compared once the file exists, so this comes after the page is saved.
-  if out is some(page) and io.is_same_file(page, key) { fail KeyWouldReplacePage {} }
+  if leads_to(key, io.stat(page)) or leads_to(key, old_file) { fail KeySharesPagesFile {} }
   io.save_or_print(key, add => add(key_page.draw(puzzle, recipe)))
+}
+
+fn leads_to(path: Path, file: io.Stat?) -> Bool {
+  file is some(wanted) and io.stat(path) is some(found) and found.is_same_file(wanted)
 }
 
 fn main() -> u8 {
@@ -43,8 +51,8 @@ fn main() -> u8 {
   run(options) catch e {
     return match e {
       io.Error(reason) => io.report(1, "slime: {reason}")
-      KeyWouldReplacePage(_) =>
-        io.report(2, "slime: --key is the same file as --out, so the key wasn't saved")
+      KeySharesPagesFile(_) =>
+        io.report(2, "slime: --key is the same file as the page, so the key wasn't saved")
     }
   }
 

@@ -90,7 +90,7 @@ test "the key never replaces the page" with scenarios {
   with_tool(() => {
     expect run_command("{small} --seed 3 -o maze.svg -k ./maze.svg") == CommandResult {
       exit_code: 2,
-      stderr: "slime: --key is the same file as --out, so the key wasn't saved\n",
+      stderr: "slime: --key is the same file as the page, so the key wasn't saved\n",
     }
 
     expect read_file("maze.svg") == run_command("{small} --seed 3").stdout
