@@ -49,6 +49,17 @@ fn check_styles(page: Str) {
   expect between(style, ".trap \{", "}").contains("fill: #c5eab2;")
 }
 
+// The sheet prints at its full size on one piece of A4 or US Letter. A browser adds a margin of its
+// own, unless the file turns that off.
+fn check_paper(page: Str) {
+  (width, height) = (between(page, " width=\"", "mm\""), between(page, " height=\"", "mm\""))
+  margin_mm = if page.contains("@page \{ margin: 0; }") { 0 } else { 10 }
+  for (paper_width, paper_height) in [(210, 297), (215, 279)] {
+    expect number(width) + 2 * margin_mm <= paper_width
+    expect number(height) + 2 * margin_mm <= paper_height
+  }
+}
+
 // The whole maze shows, with its labels and numbers.
 fn check_view(picture: Str, maze: Table) {
   view = view_of(picture)
@@ -89,6 +100,7 @@ fn area_of(before: Str, panel: Str) -> Area {
 pub fn check_page(page: Str) {
   check_nesting(page)
   check_styles(page)
+  check_paper(page)
   picture = page.split_text("<svg x=").list()[1]
   check_view(picture, table_in(picture))
   check_arrow(picture, table_in(picture))
@@ -98,6 +110,7 @@ pub fn check_page(page: Str) {
 pub fn check_key(key: Str) {
   check_nesting(key)
   check_styles(key)
+  check_paper(key)
   pictures = key.split_text("<svg x=").list()
   view = view_of(pictures[1])
   var earlier = List<Area>()
