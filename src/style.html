@@ -1,4 +1,6 @@
 <style>
+  /* The sheet has its own margins, so a browser that prints it must add none. */
+  @page { margin: 0; }
   text { font-family: Helvetica, Arial, sans-serif; font-size: 35px; fill: #22303a; }
   .title { font-family: Georgia, serif; font-size: 104px; font-weight: bold; }
   .heading { font-size: 40px; font-weight: bold; }
