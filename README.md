@@ -39,10 +39,11 @@ For every maze that's given to the pages:
 - No escape takes fewer turns than the key.
 - None of the shortest walks to the exit succeeds.
 - Every escape lures the slime: it walks into a pocket, and is then trapped there for at least one
-  turn. Sitting where it started doesn't count.
+  turn. Sitting where it started doesn't count, but walking in whatever you do does.
 - A pocket has just one open side, and the slime counts as trapped there just when its habit allows
   it no step.
-- A replay of the key has the key's own turns, and dividing them among the maps loses none.
+- A replay of the key has the key's own turns, up to the step through the gap, and dividing them
+  among the maps loses none.
 
 The proofs stop where the drawing begins, and say nothing about the SVG or its English. The habit
 that they mean is `follows_habit` in src/chase.stet. They also don't say that a good maze is ever
@@ -52,7 +53,9 @@ found or accepted.
 - **The pages.** A separate model reads the two SVG files for 25 mazes. It follows the key by the
   maps' own labels, checks each line, route, number and tinted pocket, and searches for a quicker
   way out or one with no lure. It also checks that no map is cropped or overlaps another. The drawn
-  walls are checked on random mazes too. No test renders a page.
+  walls are checked on random mazes too.
+- **That each page prints on one sheet** of A4 or US Letter. Chromium prints one page and its key,
+  if it's installed. No test looks at the printed picture.
 - **The printed rules.** They have to match, word for word, the ones that the model was written
   from. That those words mean what the model and `follows_habit` do was checked by eye.
 - **That a footer gives the same maze again,** for 50 seeds at every level, width and height. They
@@ -60,7 +63,7 @@ found or accepted.
 - That a good maze is accepted. The model gives the same verdict on 4,000 random ones.
 - That every square can be walked to.
 - That the designer finishes, and how near it comes to the level's length.
-- The command line.
+- The command line, and that the page and the key never overwrite each other.
 
 ## What's checked at run time
 That the designer edits only inner walls, and puts the exit only in the outer wall. If it didn't,
