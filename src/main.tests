@@ -2,6 +2,7 @@
 import server/scenarios { CommandResult, read_file, run_command }
 import ./key_reader { follow_key }
 import ./layout
+import ./ruler
 import ./tabletop { tables_on }
 
 const small = "--width 4 --height 5"
@@ -128,4 +129,13 @@ test "someone with only the two pages finds that every rule holds" with scenario
 
 test "a seed whose best draft needs no lure gives one that does" with scenarios {
   check_pages(10, 5, :medium, 3)
+}
+
+test "a long key is large enough to read on paper" with scenarios {
+  set_time_limit(120s)
+  with_tool(() => {
+    options = "--seed 1 --width 10 --height 10 --level hard"
+    expect run_command("{options} -o maze.svg -k key.svg") == CommandResult {}
+    ruler.check_sizes(read_file("key.svg") else panic("there's no key"))
+  })
 }
