@@ -20,16 +20,20 @@ const legend = "Numbers show where each coin ends a turn. The slime’s route is
 data Panel { drawing: Html, height: Int }
 
 pub fn draw(puzzle: Puzzle, recipe: Recipe) -> Text {
-  all_stages = stages.divide(replay(puzzle.maze, puzzle.start, puzzle.key))
+  draw_stages(puzzle.maze, stages.divide(replay(puzzle.maze, puzzle.start, puzzle.key)), recipe)
+}
+
+fn draw_stages(maze: Maze, all_stages: [List<Turn>], recipe: Recipe) -> Text {
   var panels = List<Panel>(), first = 1
   for at, stage in all_stages {
-    panels.push(panel(puzzle.maze, stage, first, at == all_stages.size - 1))
+    panels.push(panel(maze, stage, first, at == all_stages.size - 1))
     first += stage.size
   }
 
   body: Html =
     "<text class='centered' x='{paper.center}' y='304'>{legend}</text>\n{arrange(panels)}"
-  subtitle = "The quickest escape takes {puzzle.key.size} turns. Read the maps from left to right."
+  turn_count = all_stages.sum(stage => stage.size) + 1  // The last is the step through the gap.
+  subtitle = "The quickest escape takes {turn_count} turns. Read the maps from left to right."
   paper.sheet("Outwit the Slime: the key", subtitle, body, recipe)
 }
 

@@ -1,3 +1,7 @@
+import ./chase { Position }
+import ./maze { Side }
+import ./random_maze { random_maze }
+import ./ruler
 import ./sketch { one_lure, sketch }
 import ./tabletop { words_on }
 
@@ -35,4 +39,49 @@ test "a long key takes more columns, and has its panels side by side" {
   expect arrange(panels[..4]).text().contains("viewBox=\"0 0 1240 1800\"")
   expect arrange(panels).text().contains("viewBox=\"0 0 3160 3600\"")
   expect arrange(panels).text().contains("translate(2560 2700)")
+}
+
+type StageSize = Int where 1 <= it <= 7
+
+// Makes up a key with stages of these sizes, far faster than the designer could. Its moves aren't
+// legal, but they take as much room as real ones.
+fn made_up_key(width: Side, height: Side, sizes: [StageSize], seed: u64) -> Text {
+  (maze, _) = random_maze(width, height, seed)
+  squares = maze.squares().reversed()
+  turns = List.filled_by(7, at => Turn {
+    move: :pause,
+    before: Position { reader: squares[at + 1], slime: squares[at] },
+    slime_midway: squares[at + 1],
+    after: Position { reader: squares[at + 2], slime: squares[at + 1] },
+  })
+
+  recipe = Recipe { width, height, level: :medium, seed }
+  draw_stages(maze, sizes.map(size => copy turns[..size]), recipe)
+}
+
+fn check_made_up_key(width: Side, height: Side, sizes: [StageSize], seed: u64) {
+  key = made_up_key(width, height, sizes, seed)
+  ruler.check_readable(key)
+
+  // The first cell of each line has its turn's number, unless it's a heading.
+  cells = ruler.writing_on(key).filter(writing => writing.is_in_turn)
+  numbers = cells.chunks(3).filter_map(line => line[0].words.to_int())
+  expect numbers == List.filled_by(sizes.sum() + 1, at => at + 1)
+}
+
+test "any key can be read on paper, and has each turn once" (
+  width: Side,
+  height: Side,
+  first: StageSize,
+  rest: List<StageSize>,
+  seed: u64,
+) {
+  set_time_limit(120s)
+  check_made_up_key(width, height, [first] + rest, seed)
+}
+
+test "so can the keys with the tallest panels and the longest footer, at every size" {
+  set_time_limit(120s)
+  sizes = List.filled(each(1..=9), StageSize(7))
+  check_made_up_key(each(4..=10), each(4..=10), sizes, u64.max_value())
 }

@@ -109,6 +109,7 @@ fn check_pages(width: Int, height: Int, level: Level, seed: Int) {
     key = read_file("key.svg") else panic("there's no key")
     layout.check_page(page)
     layout.check_key(key)
+    ruler.check_readable(key)
 
     turns = follow_key(maze, key)
     expect key.contains("takes {turns} turns.") and key.contains(footer) and page.contains(footer)
@@ -136,6 +137,6 @@ test "a long key is large enough to read on paper" with scenarios {
   with_tool(() => {
     options = "--seed 1 --width 10 --height 10 --level hard"
     expect run_command("{options} -o maze.svg -k key.svg") == CommandResult {}
-    ruler.check_sizes(read_file("key.svg") else panic("there's no key"))
+    ruler.check_readable(read_file("key.svg") else panic("there's no key"))
   })
 }

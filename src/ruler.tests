@@ -1,17 +1,26 @@
 // Measures the type on a page that's printed at full size. It calls none of the program's code.
 import ./tabletop { between }
 
-// One piece of text. A line of turns is made of three.
-pub data Writing { words: Text, points: F64, is_in_turn: Bool }
+// Lengths are in millimeters, from the top left corner of the file.
+data Bounds { left: F64, top: F64, right: F64, bottom: F64 }
 
-// What an element takes from those around it. `scale` is the millimeters in one of its units.
-data Pen { scale: F64, is_in_turn: Bool = false }
+// One piece of text. A line of turns is made of three.
+pub data Writing { words: Text, points: F64, is_in_turn: Bool, bounds: Bounds }
+
+// What an element takes from those around it. `x` and `y` are its origin, and `scale` is the
+// millimeters in one of its units.
+data Pen { x: F64 = 0.0, y: F64 = 0.0, scale: F64 = 1.0, is_in_turn: Bool = false }
 
 const mm_per_point = 25.4 / 72.0
+const sheet_width = 210.0
+const sheet_height = 279.0
+
+// Most printers can't reach any nearer to the paper's edge.
+const unprinted_edge = 6.0
 
 pub fn writing_on(page: Str) -> List<Writing> {
   style = between(page, "<style>", "</style>")
-  var pens: List<Pen> = [Pen { scale: 1.0 }], found = List<Writing>()
+  var pens: List<Pen> = [Pen {}], found = List<Writing>()
   for element in page.replace("\"", "'").split('<') {
     (tag, some(words)) = element.cut('>') else continue
     pen = pens[pens.size - 1]
@@ -27,24 +36,50 @@ pub fn writing_on(page: Str) -> List<Writing> {
   found
 }
 
-// Nothing is under 6 points, and no line of turns is under 8.
-pub fn check_sizes(key: Str) {
+// Nothing is under 6 points, no line of turns is under 8, and no text overlaps other text or is cut
+// by a sheet's edge.
+pub fn check_readable(key: Str) {
   all_writing = writing_on(key)
   expect all_writing.any(writing => writing.is_in_turn)
-  for writing in all_writing {
+  for at, writing in all_writing {
     expect writing.points >= if writing.is_in_turn { 8.0 } else { 6.0 }
+    expect writing.bounds.is_on_one_sheet()
+    expect not all_writing[..at].any(other => other.bounds.overlaps(writing.bounds))
   }
 }
 
+fn Bounds.is_on_one_sheet(self) -> Bool {
+  sheet_top = (@top / sheet_height).floor() * sheet_height
+  unprinted_edge <= @left
+    and @right <= sheet_width - unprinted_edge
+    and sheet_top + unprinted_edge <= @top
+    and @bottom <= sheet_top + sheet_height - unprinted_edge
+}
+
+fn Bounds.overlaps(self, other: Bounds) -> Bool {
+  @left < other.right and other.left < @right and @top < other.bottom and other.top < @bottom
+}
+
+// A picture's view is scaled to fit its frame, and centered there.
 fn Pen.in_picture(self, tag: Str) -> Pen {
-  [_, _, view_width, view_height] = lengths_in(attribute(tag, "viewBox")) else panic("bad view")
+  [view_x, view_y, view_width, view_height] =
+    lengths_in(attribute(tag, "viewBox")) else panic("bad view")
   (width, height) = (length(attribute(tag, "width")), length(attribute(tag, "height")))
-  Pen { ..self, scale: @scale * min(width / view_width, height / view_height) }
+  zoom = min(width / view_width, height / view_height)
+  x = length(attribute(tag, "x", "0")) + width / 2.0 - zoom * (view_x + view_width / 2.0)
+  y = length(attribute(tag, "y", "0")) + height / 2.0 - zoom * (view_y + view_height / 2.0)
+  @moved(x, y, zoom)
 }
 
 fn Pen.in_group(self, tag: Str) -> Pen {
-  zoom = if tag.contains("scale(") { length(between(tag, "scale(", ")")) } else { 1.0 }
-  Pen { scale: @scale * zoom, is_in_turn: @is_in_turn or attribute(tag, "class") == "turn" }
+  transform = attribute(tag, "transform", "translate(0 0)")
+  [x, y] = lengths_in(between(transform, "translate(", ")")) else panic("bad transform")
+  zoom = if transform.contains("scale(") { length(between(transform, "scale(", ")")) } else { 1.0 }
+  Pen { ..@moved(x, y, zoom), is_in_turn: @is_in_turn or attribute(tag, "class") == "turn" }
+}
+
+fn Pen.moved(self, x: F64, y: F64, zoom: F64) -> Pen {
+  Pen { ..self, x: @x + @scale * x, y: @y + @scale * y, scale: @scale * zoom }
 }
 
 fn Pen.write(self, tag: Str, words: Str, style: Str) -> Writing {
@@ -54,11 +89,33 @@ fn Pen.write(self, tag: Str, words: Str, style: Str) -> Writing {
   rules = selectors.filter_map(selector => style.cut_text("  {selector} \{").1?.cut('}').0).join("")
 
   size = @scale * length(between(rules, "font-size: ", "px"))
-  Writing { words, points: size / mm_per_point, is_in_turn: @is_in_turn }
+  width = size * words.char_list().sum(width_of)
+  anchor = @moved(length(attribute(tag, "x")), length(attribute(tag, "y", "0")), 1.0)
+  left = if attribute(tag, "text-anchor") == "end" {
+    anchor.x - width
+  } else if rules.contains("text-anchor: middle") {
+    anchor.x - width / 2.0
+  } else {
+    anchor.x
+  }
+
+  (top, bottom) = (anchor.y - 0.75 * size, anchor.y + 0.21 * size)
+  bounds = Bounds { left, top, right: left + width, bottom }
+  Writing { words, points: size / mm_per_point, is_in_turn: @is_in_turn, bounds }
 }
 
-// An attribute that's left out is empty.
-fn attribute(tag: Str, name: Str) -> Str { tag.cut_text(" {name}='").1?.cut('\'').0 else "" }
+// Returns about how wide a character is in Helvetica, as a share of the type's size.
+fn width_of(letter: Char) -> F64 {
+  match letter {
+    ' ' | ',' | '.' | 'f' | 'i' | 'j' | 'l' | 't' => 0.3
+    'A'..='Z' | 'm' | 'w' => 0.8
+    else => 0.56
+  }
+}
+
+fn attribute(tag: Str, name: Str, otherwise: Str = "") -> Str {
+  tag.cut_text(" {name}='").1?.cut('\'').0 else otherwise
+}
 
 fn length(text: Str) -> F64 {
   text.trim_suffix("mm").to_float() else panic("{text} isn't a length")
