@@ -9,60 +9,105 @@ import ./replay { Turn, replay }
 import ./stage_map { name_of }
 import ./stages
 
-const panel_width = 600
+const lines_width = 600
 const panel_gap = 40
-const max_map_height = 800
 const line_height = 39
 const panels_frame = Frame { x: margin, y: 350, width: paper.inner_width, height: 2290 }
 
+// The most room that a map may take. Its panel is just as wide.
+data MapRoom { width: Int, height: Int }
+
+// For a key whose panels are scaled to fill one sheet.
+const compact = MapRoom { width: lines_width, height: 800 }
+
+// For a key that would then be too small to read. Its panels aren't scaled, and go two by two on
+// each sheet. This height just fits two rows with the most lines, and gives the largest maze's
+// numbers 6.1 points.
+const roomy = MapRoom { width: (panels_frame.width - panel_gap) / 2, height: 778 }
+
+// The sizes that style.html gives to the lines of turns, and to the smallest type on a map.
+const line_type = 30.0
+const map_type = 31.0
+
+const min_line_points = 8.0
+const min_map_points = 6.0
+
 const legend = "Numbers show where each coin ends a turn. The slime’s route is dashed, and a pocket that traps it is green."
 
-data Panel { drawing: Html, height: Int }
+data Panel { drawing: Html, width: Int, height: Int }
 
 pub fn draw(puzzle: Puzzle, recipe: Recipe) -> Text {
   draw_stages(puzzle.maze, stages.divide(replay(puzzle.maze, puzzle.start, puzzle.key)), recipe)
 }
 
 fn draw_stages(maze: Maze, all_stages: [List<Turn>], recipe: Recipe) -> Text {
+  heading: Html = "<text class='centered' x='{paper.center}' y='304'>{legend}</text>\n"
+  bodies = arrange(maze, all_stages).map(maps => Html.join([heading, maps]))
+  turn_count = all_stages.sum(stage => stage.size) + 1  // The last is the step through the gap.
+  subtitle = "The quickest escape takes {turn_count} turns. Read the maps from left to right."
+  paper.sheets("Outwit the Slime: the key", subtitle, bodies, recipe)
+}
+
+// Returns the panels of each sheet, drawn in place.
+fn arrange(maze: Maze, all_stages: [List<Turn>]) -> List<Html> {
+  whole = largest_grid(panels_for(maze, all_stages, compact))
+  if is_readable(maze, compact, whole.scale()) {
+    return [paper.fit(whole.drawing, whole.bounds, panels_frame)]
+  }
+
+  unscaled = Frame { ..panels_frame, x: 0, y: 0 }
+  panels = panels_for(maze, all_stages, roomy)
+  panels.chunks(4).map(four => paper.fit(grid(four, 2).drawing, unscaled, panels_frame))
+}
+
+// Whether all of a panel's type is large enough on paper, once the panel is scaled by this much.
+fn is_readable(maze: Maze, room: MapRoom, scale: F64) -> Bool {
+  map_scale = paper.scale_to_fit(board.bounds(maze), map_frame(maze, room))
+  paper.points(line_type * scale) >= min_line_points
+    and paper.points(map_type * map_scale * scale) >= min_map_points
+}
+
+fn panels_for(maze: Maze, all_stages: [List<Turn>], room: MapRoom) -> List<Panel> {
   var panels = List<Panel>(), first = 1
   for at, stage in all_stages {
-    panels.push(panel(maze, stage, first, at == all_stages.size - 1))
+    panels.push(panel(maze, stage, first, at == all_stages.size - 1, room))
     first += stage.size
   }
 
-  body: Html =
-    "<text class='centered' x='{paper.center}' y='304'>{legend}</text>\n{arrange(panels)}"
-  turn_count = all_stages.sum(stage => stage.size) + 1  // The last is the step through the gap.
-  subtitle = "The quickest escape takes {turn_count} turns. Read the maps from left to right."
-  paper.sheet("Outwit the Slime: the key", subtitle, body, recipe)
+  panels
 }
 
 // `first` is the number of the stage's first turn. The last panel also has the step through the
 // gap.
-fn panel(maze: Maze, stage: [Turn], first: Int, is_last: Bool) -> Panel {
-  bounds = board.bounds(maze)
-  map_height = min(panel_width * bounds.height / bounds.width, max_map_height)
-  map_frame = Frame { x: 0, y: 0, width: panel_width, height: map_height }
-  var drawing = paper.fit(stage_map.draw(maze, stage, first, is_last), bounds, map_frame)
+fn panel(maze: Maze, stage: [Turn], first: Int, is_last: Bool, room: MapRoom) -> Panel {
+  frame = map_frame(maze, room)
+  var drawing = paper.fit(stage_map.draw(maze, stage, first, is_last), board.bounds(maze), frame)
 
-  var y = map_height + 34
-  drawing.add("<g font-weight='bold'>{line(y, "", "You", "Slime")}</g>\n")
+  x = (room.width - lines_width) / 2
+  var y = frame.height + 34
+  drawing.add("<g font-weight='bold'>{line(x, y, "", "You", "Slime")}</g>\n")
   for at, turn in stage {
     y += line_height
-    drawing.add(line(y, "{first + at}", reader_words(turn), slime_words(maze, turn)))
+    drawing.add(line(x, y, "{first + at}", reader_words(turn), slime_words(maze, turn)))
   }
 
   if is_last {
     y += line_height
-    drawing.add(line(y, "{first + stage.size}", "{maze.exit.side.name} to safety", ""))
+    drawing.add(line(x, y, "{first + stage.size}", "{maze.exit.side.name} to safety", ""))
   }
 
-  Panel { drawing, height: y + panel_gap }
+  Panel { drawing, width: room.width, height: y + panel_gap }
 }
 
-fn line(y: Int, number: Str, reader: Str, slime: Str) -> Html {
+fn map_frame(maze: Maze, room: MapRoom) -> Frame {
+  bounds = board.bounds(maze)
+  height = min(room.width * bounds.height / bounds.width, room.height)
+  Frame { x: 0, y: 0, width: room.width, height }
+}
+
+fn line(x: Int, y: Int, number: Str, reader: Str, slime: Str) -> Html {
   """
-    <g class='turn' transform='translate(0 {y})'>
+    <g class='turn' transform='translate({x} {y})'>
     <text x='85' text-anchor='end'>{number}</text>
     <text class='for-reader' x='110'>{reader}</text>
     <text class='for-slime' x='320'>{slime}</text>
@@ -86,31 +131,29 @@ fn slime_words(maze: Maze, turn: Turn) -> Text {
   "{name_of(turn.slime_midway)}, then {end}"
 }
 
-// Lays the panels out in as many columns as makes them largest, once they're scaled to fit the
-// page.
-fn arrange(panels: [Panel]) -> Html {
+// Lays the panels out in as many columns as makes them largest, once they're scaled to fit one
+// sheet.
+fn largest_grid(panels: [Panel]) -> Grid {
   grids = List.filled_by(panels.size, at => grid(panels, at + 1))
-  best = grids.max_by(each_grid => each_grid.scale()) else panic("a key has at least one stage")
-  paper.fit(best.drawing, best.bounds, panels_frame)
+  grids.max_by(each_grid => each_grid.scale()) else panic("a key has at least one stage")
 }
 
 data Grid { drawing: Html, bounds: Frame }
 
 fn grid(panels: [Panel], columns: Int) -> Grid {
+  column_width = panels[0].width + panel_gap
   var drawing: Html = "", y = 0
   for row in panels.chunks(columns) {
     for column, panel in row {
-      x = column * (panel_width + panel_gap)
+      x = column * column_width
       drawing.add("<g transform='translate({x} {y})'>\n{panel.drawing}</g>\n")
     }
 
     y += row.map(panel => panel.height).max() else panic("a row has at least one panel")
   }
 
-  width = columns * (panel_width + panel_gap) - panel_gap
+  width = columns * column_width - panel_gap
   Grid { drawing, bounds: Frame { x: 0, y: 0, width, height: y } }
 }
 
-fn Grid.scale(self) -> F64 {
-  min(F64(panels_frame.width) / F64(@bounds.width), F64(panels_frame.height) / F64(@bounds.height))
-}
+fn Grid.scale(self) -> F64 { paper.scale_to_fit(@bounds, panels_frame) }

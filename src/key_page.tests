@@ -1,4 +1,5 @@
 import ./chase { Position }
+import ./layout
 import ./maze { Side }
 import ./random_maze { random_maze }
 import ./ruler
@@ -35,10 +36,10 @@ test "the key says how to read it, and which maze it's for" {
 }
 
 test "a long key takes more columns, and has its panels side by side" {
-  panels = List.filled(20, Panel { drawing: "", height: 900 })
-  expect arrange(panels[..4]).text().contains("viewBox=\"0 0 1240 1800\"")
-  expect arrange(panels).text().contains("viewBox=\"0 0 3160 3600\"")
-  expect arrange(panels).text().contains("translate(2560 2700)")
+  panels = List.filled(20, Panel { drawing: "", width: 600, height: 900 })
+  expect largest_grid(panels[..4]).bounds == Frame { x: 0, y: 0, width: 1240, height: 1800 }
+  expect largest_grid(panels).bounds == Frame { x: 0, y: 0, width: 3160, height: 3600 }
+  expect largest_grid(panels).drawing.text().contains("translate(2560 2700)")
 }
 
 type StageSize = Int where 1 <= it <= 7
@@ -61,6 +62,7 @@ fn made_up_key(width: Side, height: Side, sizes: [StageSize], seed: u64) -> Text
 
 fn check_made_up_key(width: Side, height: Side, sizes: [StageSize], seed: u64) {
   key = made_up_key(width, height, sizes, seed)
+  layout.check_key(key)
   ruler.check_readable(key)
 
   // The first cell of each line has its turn's number, unless it's a heading.

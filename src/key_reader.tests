@@ -1,5 +1,5 @@
 // Follows a key as a reader would. Like the tabletop model, it calls none of the program's code.
-import ./tabletop { Spot, Table, attribute, between, number, spot_at, tables_on }
+import ./tabletop { Spot, Table, attribute, between, number, sheets_in, spot_at, tables_on }
 
 // What a map shows of one coin.
 data Trail { route: List<Spot> = [], numbers: List<(Int, Spot)> = [] }
@@ -10,7 +10,7 @@ data Marks { yours: Trail = Trail {}, slimes: Trail = Trail {}, tinted: Set<Spot
 // Follows the key on the page's maze, checking each map and line, and returns the number of turns.
 pub fn follow_key(page: Table, key: Str) -> Int {
   maps = tables_on(key)
-  panels = key.split_text("<svg x=").list()[2..]
+  panels = sheets_in(key).flat_map(sheet => copy sheet.split_text("<svg x=").list()[2..])
   var now = copy page, turns = 0
   for at, panel in panels {
     expect maps[at] == now

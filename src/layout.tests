@@ -1,5 +1,6 @@
 // Checks that what's drawn on a page can be seen there. It calls none of the program's code.
-import ./tabletop { Table, between, number, spot_at, table_in }
+import ./ruler
+import ./tabletop { Table, between, number, sheets_in, spot_at, table_in, words_on }
 
 data Area { x: Int, y: Int, width: Int, height: Int }
 
@@ -49,15 +50,13 @@ fn check_styles(page: Str) {
   expect between(style, ".trap \{", "}").contains("fill: #c5eab2;")
 }
 
-// The sheet prints at its full size on one piece of A4 or US Letter. A browser adds a margin of its
-// own, unless the file turns that off.
+// Each sheet prints at its full size on one piece of A4 or US Letter. A browser adds a margin of
+// its own, unless the file turns that off.
 fn check_paper(page: Str) {
-  (width, height) = (between(page, " width=\"", "mm\""), between(page, " height=\"", "mm\""))
-  margin_mm = if page.contains("@page \{ margin: 0; }") { 0 } else { 10 }
-  for (paper_width, paper_height) in [(210, 297), (215, 279)] {
-    expect number(width) + 2 * margin_mm <= paper_width
-    expect number(height) + 2 * margin_mm <= paper_height
-  }
+  count = sheets_in(page).size
+  expect between(page, " width=", ">")
+    == "\"210mm\" height=\"{279 * count}mm\" viewBox=\"0 0 2100 {2790 * count}\""
+  expect page.contains("@page \{ margin: 0; }")
 }
 
 // The whole maze shows, with its labels and numbers.
@@ -89,7 +88,7 @@ fn area_of(before: Str, panel: Str) -> Area {
     else panic("a place has two numbers")
   var bottom = number(between(panel, "height=\"", "\""))
   for line in panel.split_text("<g class='turn'").list()[1..] {
-    baseline = number(between(line, "translate(0 ", ")"))
+    baseline = numbers_in(between(line, "translate(", ")"))[1]
     expect baseline >= bottom + 30  // That's the size of the type.
     bottom = baseline
   }
@@ -101,23 +100,40 @@ pub fn check_page(page: Str) {
   check_nesting(page)
   check_styles(page)
   check_paper(page)
+  expect sheets_in(page).size == 1
   picture = page.split_text("<svg x=").list()[1]
   check_view(picture, table_in(picture))
   check_arrow(picture, table_in(picture))
 }
 
-// The panels show in full, and go from left to right and then down, without overlapping.
 pub fn check_key(key: Str) {
   check_nesting(key)
   check_styles(key)
   check_paper(key)
-  pictures = key.split_text("<svg x=").list()
+  sheets = sheets_in(key)
+  footer = between(key, ">slime ", "<")
+  for at, sheet in sheets {
+    which = if sheets.size == 1 { "" } else { " Sheet {at + 1} of {sheets.size}" }
+    expect words_on(sheet).starts_with("Outwit the Slime: the key ")
+    expect words_on(sheet).ends_with(" slime {footer}{which}")
+    check_panels(sheet, is_last: at == sheets.size - 1)
+  }
+
+  // The sheets lie one below another, in order.
+  titles = ruler.writing_on(key).filter(writing => writing.words.starts_with("Outwit"))
+  expect titles.map(title => title.sheets_above()) == List.filled_by(sheets.size, at => F64(at))
+}
+
+// The panels show in full, and go from left to right and then down, without overlapping.
+fn check_panels(sheet: Str, is_last: Bool) {
+  pictures = sheet.split_text("<svg x=").list()
+  expect pictures[2..].size >= if is_last { 1 } else { 4 }
   view = view_of(pictures[1])
   var earlier = List<Area>()
   for at in 2..pictures.size {
     panel = pictures[at]
     check_view(panel, table_in(panel))
-    if at < pictures.size - 1 { check_arrow(panel, table_in(panel)) }
+    if not is_last or at < pictures.size - 1 { check_arrow(panel, table_in(panel)) }
 
     area = area_of(pictures[at - 1], panel)
     expect view.holds(area.x, area.y) and view.holds(area.x + area.width, area.y + area.height)

@@ -1,4 +1,4 @@
-// The sheet that each page is drawn on. Lengths are in tenths of a millimeter.
+// The sheets that the page and the key are drawn on. Lengths are in tenths of a millimeter.
 import markup
 import ./designer { Recipe }
 
@@ -8,26 +8,57 @@ const height = 2790
 pub const margin = 130
 pub const inner_width = width - 2 * margin
 pub const center = width / 2
+const footer_y = height - 90
 
 const style: Html = embed "style.html"
 
 pub data Frame { x: Int, y: Int, width: Int, height: Int }
 
-// Returns a whole SVG file. Its footer has the command that makes the same maze again.
-pub fn sheet(title: Str, subtitle: Str, body: Html, recipe: Recipe) -> Text {
-  page: Html = """
-    <svg xmlns="http://www.w3.org/2000/svg" width="{width / 10}mm" height="{height / 10}mm" viewBox="0 0 {width} {height}">
+// Returns the size in points of type that's this many tenths of a millimeter.
+pub fn points(size: F64) -> F64 { size * 72.0 / 254.0 }
+
+// Returns a whole SVG file, with a sheet for each body, one below another. Each sheet's footer has
+// the command that makes the same maze again.
+pub fn sheets(title: Str, subtitle: Str, bodies: [Html], recipe: Recipe) -> Text {
+  require not bodies.is_empty()
+
+  drawings = bodies.map(body => sheet(title, subtitle, body, recipe))
+  content = if drawings is [only] { only } else { stack(drawings) }
+  full_height = bodies.size * height
+  file: Html = """
+    <svg xmlns="http://www.w3.org/2000/svg" width="{width / 10}mm" height="{full_height / 10}mm" viewBox="0 0 {width} {full_height}">
     <title>{title}</title>
     {style}
+    {content}</svg>
+
+    """
+  file.xml()
+}
+
+fn sheet(title: Str, subtitle: Str, body: Html, recipe: Recipe) -> Html {
+  """
     <rect width="{width}" height="{height}" fill="white"/>
     <text class="title centered" x="{center}" y="190">{title}</text>
     <text class="centered" x="{center}" y="258">{subtitle}</text>
     {body}
-    <text class="footer centered" x="{center}" y="{height - 90}">{command_for(recipe)}</text>
-    </svg>
+    <text class="footer centered" x="{center}" y="{footer_y}">{command_for(recipe)}</text>
 
     """
-  page.xml()
+}
+
+// Loose sheets get mixed up, so each says which it is.
+fn stack(drawings: [Html]) -> Html {
+  var stacked: Html = ""
+  for at, drawing in drawings {
+    stacked.add("""
+      <g transform="translate(0 {at * height})">
+      {drawing}<text x="{width - margin}" y="{footer_y}" text-anchor="end">Sheet {at + 1} of {drawings.size}</text>
+      </g>
+
+      """)
+  }
+
+  stacked
 }
 
 fn command_for(recipe: Recipe) -> Text {
@@ -41,6 +72,11 @@ pub fn fit(drawing: Html, part: Frame, frame: Frame) -> Html {
     {drawing}</svg>
 
     """
+}
+
+// Returns how much `fit` scales by.
+pub fn scale_to_fit(part: Frame, frame: Frame) -> F64 {
+  min(F64(frame.width) / F64(part.width), F64(frame.height) / F64(part.height))
 }
 
 // SVG doesn't wrap text, so the caller breaks the lines.

@@ -43,7 +43,7 @@ pub fn draw(puzzle: Puzzle, recipe: Recipe) -> Text {
     "{board.draw(puzzle.maze)}{board.exit_arrow(puzzle.maze.exit)}{board.coins(puzzle.start)}"
   body: Html = "{paper.fit(drawing, board.bounds(puzzle.maze), maze_frame)}{rules(2130)}"
   subtitle = "Put one coin on the smiling face, which is you, and one on the slime. Can you get out in {puzzle.key.size} turns?"
-  paper.sheet("Outwit the Slime", subtitle, body, recipe)
+  paper.sheets("Outwit the Slime", subtitle, [body], recipe)
 }
 
 fn rules(top: Int) -> Html {

@@ -43,17 +43,18 @@ pub fn check_readable(key: Str) {
   expect all_writing.any(writing => writing.is_in_turn)
   for at, writing in all_writing {
     expect writing.points >= if writing.is_in_turn { 8.0 } else { 6.0 }
-    expect writing.bounds.is_on_one_sheet()
+    expect writing.is_on_one_sheet()
     expect not all_writing[..at].any(other => other.bounds.overlaps(writing.bounds))
   }
 }
 
-fn Bounds.is_on_one_sheet(self) -> Bool {
-  sheet_top = (@top / sheet_height).floor() * sheet_height
-  unprinted_edge <= @left
-    and @right <= sheet_width - unprinted_edge
-    and sheet_top + unprinted_edge <= @top
-    and @bottom <= sheet_top + sheet_height - unprinted_edge
+pub fn Writing.sheets_above(self) -> F64 { (@bounds.top / sheet_height).floor() }
+
+fn Writing.is_on_one_sheet(self) -> Bool {
+  sheet_top = @sheets_above() * sheet_height
+  across = unprinted_edge <= @bounds.left <= @bounds.right <= sheet_width - unprinted_edge
+  (top, bottom) = (@bounds.top - sheet_top, @bounds.bottom - sheet_top)
+  across and unprinted_edge <= top <= bottom <= sheet_height - unprinted_edge
 }
 
 fn Bounds.overlaps(self, other: Bounds) -> Bool {

@@ -52,6 +52,9 @@ pub fn words_on(page: Str) -> Text {
   page.split_text("<text").list()[1..].map(element => between(element, ">", "<")).join(" ")
 }
 
+// Returns each sheet in a file, in order. A sheet begins with its white background.
+pub fn sheets_in(file: Str) -> List<Str> { copy file.split_text("<rect width=").list()[1..] }
+
 // Returns each picture of a maze on a page, in order. One of the rules' pictures has four squares.
 pub fn tables_on(page: Str, min_squares: Int = 16) -> List<Table> {
   pictures = page.split_text("<svg x=").list()
