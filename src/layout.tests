@@ -54,8 +54,8 @@ fn check_styles(page: Str) {
 // its own, unless the file turns that off.
 fn check_paper(page: Str) {
   count = sheets_in(page).size
-  expect between(page, " width=", ">")
-    == "\"210mm\" height=\"{279 * count}mm\" viewBox=\"0 0 2100 {2790 * count}\""
+  size = "\"210mm\" height=\"{279 * count}mm\" viewBox=\"0 0 2100 {2790 * count}\""
+  expect between(page, " width=", ">").starts_with(size)
   expect page.contains("@page \{ margin: 0; }")
 }
 

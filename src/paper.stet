@@ -11,6 +11,7 @@ pub const center = width / 2
 const footer_y = height - 90
 
 const style: Html = embed "style.html"
+const stack_style: Html = embed "stack_style.html"
 
 pub data Frame { x: Int, y: Int, width: Int, height: Int }
 
@@ -23,15 +24,7 @@ pub fn sheets(title: Str, subtitle: Str, bodies: [Html], recipe: Recipe) -> Text
   require not bodies.is_empty()
 
   drawings = bodies.map(body => sheet(title, subtitle, body, recipe))
-  content = if drawings is [only] { only } else { stack(drawings) }
-  full_height = bodies.size * height
-  file: Html = """
-    <svg xmlns="http://www.w3.org/2000/svg" width="{width / 10}mm" height="{full_height / 10}mm" viewBox="0 0 {width} {full_height}">
-    <title>{title}</title>
-    {style}
-    {content}</svg>
-
-    """
+  file = if drawings is [only] { single(title, only) } else { stack(title, drawings) }
   file.xml()
 }
 
@@ -46,19 +39,37 @@ fn sheet(title: Str, subtitle: Str, body: Html, recipe: Recipe) -> Html {
     """
 }
 
-// Loose sheets get mixed up, so each says which it is.
-fn stack(drawings: [Html]) -> Html {
+fn single(title: Str, drawing: Html) -> Html {
+  """
+    <svg xmlns="http://www.w3.org/2000/svg" width="{width / 10}mm" height="{height / 10}mm" viewBox="0 0 {width} {height}">
+    <title>{title}</title>
+    {style}
+    {drawing}</svg>
+
+    """
+}
+
+// Loose sheets get mixed up, so each says which it is. stack_style.html spreads them out to print,
+// which makes the picture taller, so they keep to its top.
+fn stack(title: Str, drawings: [Html]) -> Html {
   var stacked: Html = ""
   for at, drawing in drawings {
     stacked.add("""
-      <g transform="translate(0 {at * height})">
+      <g class="sheet" style="--sheets-above: {at}" transform="translate(0 {at * height})">
       {drawing}<text x="{width - margin}" y="{footer_y}" text-anchor="end">Sheet {at + 1} of {drawings.size}</text>
       </g>
 
       """)
   }
 
-  stacked
+  full_height = drawings.size * height
+  """
+    <svg xmlns="http://www.w3.org/2000/svg" width="{width / 10}mm" height="{full_height / 10}mm" viewBox="0 0 {width} {full_height}" preserveAspectRatio="xMinYMin" style="--sheets: {drawings.size}">
+    <title>{title}</title>
+    {style}{stack_style}
+    {stacked}</svg>
+
+    """
 }
 
 fn command_for(recipe: Recipe) -> Text {
