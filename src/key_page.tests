@@ -44,10 +44,9 @@ test "a long key takes more columns, and has its panels side by side" {
 
 type StageSize = Int where 1 <= it <= 7
 
-// Makes up a key with stages of these sizes, far faster than the designer could. Its moves aren't
-// legal, but they take as much room as real ones.
-fn made_up_key(width: Side, height: Side, sizes: [StageSize], seed: u64) -> Text {
-  (maze, _) = random_maze(width, height, seed)
+// Makes up stages of these sizes, far faster than the designer could. Their moves aren't legal, but
+// they take as much room as real ones.
+fn made_up_stages(maze: Maze, sizes: [StageSize]) -> List<List<Turn>> {
   squares = maze.squares().reversed()
   turns = List.filled_by(7, at => Turn {
     move: :pause,
@@ -56,12 +55,14 @@ fn made_up_key(width: Side, height: Side, sizes: [StageSize], seed: u64) -> Text
     after: Position { reader: squares[at + 2], slime: squares[at + 1] },
   })
 
-  recipe = Recipe { width, height, level: :medium, seed }
-  draw_stages(maze, sizes.map(size => copy turns[..size]), recipe)
+  sizes.map(size => copy turns[..size])
 }
 
 fn check_made_up_key(width: Side, height: Side, sizes: [StageSize], seed: u64) {
-  key = made_up_key(width, height, sizes, seed)
+  (maze, _) = random_maze(width, height, seed)
+  all_stages = made_up_stages(maze, sizes)
+  recipe = Recipe { width, height, level: :medium, seed }
+  key = draw_stages(maze, all_stages, recipe)
   layout.check_key(key)
   ruler.check_readable(key)
 
@@ -69,6 +70,13 @@ fn check_made_up_key(width: Side, height: Side, sizes: [StageSize], seed: u64) {
   cells = ruler.writing_on(key).filter(writing => writing.is_in_turn)
   numbers = cells.chunks(3).filter_map(line => line[0].words.to_int())
   expect numbers == List.filled_by(sizes.sum() + 1, at => at + 1)
+
+  // The key is scaled to fill one sheet just when the ruler finds that large enough.
+  whole = largest_grid(panels_for(maze, all_stages, compact))
+  scaled = paper.fit(whole.drawing, whole.bounds, panels_frame)
+  measured = ruler.writing_on(paper.sheets("", "", [scaled], recipe))
+  expect key.contains(scaled.xml())
+    == measured.all(writing => writing.points >= writing.min_points())
 }
 
 test "any key can be read on paper, and has each turn once" (

@@ -1,9 +1,11 @@
 // These tests run the real main on a simulated machine.
+import codec
+import sha256
 import server/scenarios { CommandResult, read_file, run_command }
 import ./key_reader { follow_key }
 import ./layout
 import ./ruler
-import ./tabletop { tables_on }
+import ./tabletop { sheets_in, tables_on }
 
 const small = "--width 4 --height 5"
 
@@ -132,11 +134,43 @@ test "a seed whose best draft needs no lure gives one that does" with scenarios 
   check_pages(10, 5, :medium, 3)
 }
 
-test "a long key is large enough to read on paper" with scenarios {
+test "a key takes as many sheets as it needs to be read on paper" with scenarios {
   set_time_limit(120s)
+  (options, turns, maps, sheets) = each(
+    ("--seed 1 --width 10 --height 10 --level hard", 80, 18, 5),
+    ("--seed 1 --width 4 --height 10 --level hard", 55, 16, 4),
+    ("--seed 1 --level hard", 56, 12, 3),
+    ("--seed 2", 28, 6, 1),
+    ("--seed 1 --width 10 --height 10 --level easy", 20, 3, 1),
+  )
+  with_tool(() => {
+    expect run_command("{options} -o maze.svg -k key.svg") == CommandResult {}
+    page = read_file("maze.svg") else panic("there's no page")
+    key = read_file("key.svg") else panic("there's no key")
+    layout.check_key(key)
+    ruler.check_readable(key)
+    expect follow_key(tables_on(page)[0], key) == turns
+    expect tables_on(key).size == maps and sheets_in(key).size == sheets
+  })
+}
+
+test "a key that's large enough on one sheet keeps its look" with scenarios {
+  with_tool(() => {
+    expect run_command("--seed 2 -o maze.svg -k key.svg") == CommandResult {}
+    key = read_file("key.svg") else panic("there's no key")
+    expect codec.hex(sha256.sha256(key))
+      == "12911620ef09353cc1473111cb39ce7b27107cbaf373c4d6c7a66ccc6fee8b45"
+  })
+}
+
+test "a long key that can't be saved leaves the whole page" with scenarios {
+  set_time_limit(120s)
+  (key, exit_code, word) = each(("./maze.svg", 2, "same"), ("missing/key.svg", 1, "missing"))
   with_tool(() => {
     options = "--seed 1 --width 10 --height 10 --level hard"
-    expect run_command("{options} -o maze.svg -k key.svg") == CommandResult {}
-    ruler.check_readable(read_file("key.svg") else panic("there's no key"))
+    refused = run_command("{options} -o maze.svg -k {key}")
+    expect refused.exit_code == exit_code and refused.stdout == "" and refused.stderr.contains(word)
+    expect read_file("maze.svg") == run_command(options).stdout
+    expect read_file("missing/key.svg") is none
   })
 }

@@ -42,10 +42,14 @@ pub fn check_readable(key: Str) {
   all_writing = writing_on(key)
   expect all_writing.any(writing => writing.is_in_turn)
   for at, writing in all_writing {
-    expect writing.points >= if writing.is_in_turn { 8.0 } else { 6.0 }
+    expect writing.points >= writing.min_points()
     expect writing.is_on_one_sheet()
     expect not all_writing[..at].any(other => other.bounds.overlaps(writing.bounds))
   }
+}
+
+pub fn Writing.min_points(self) -> F64 {
+  if @is_in_turn { 8.0 } else { 6.0 }
 }
 
 pub fn Writing.sheets_above(self) -> F64 { (@bounds.top / sheet_height).floor() }
