@@ -2,8 +2,8 @@
 
 Makes mazes to print and play with two coins. After each step or pause of yours, a slime takes two
 steps toward you, sideways if it can. It never goes around a wall, so you escape by luring it into a
-pocket. The page has the maze and the rules. The key has both routes, turn by turn. Each is an SVG
-file that fits on A4 or US Letter.
+pocket. The page has the maze and the rules. The key has both routes, turn by turn. Each is one SVG
+file, to print on A4 or US Letter.
 
     stet release -o out/slime    # builds it
 
@@ -20,6 +20,18 @@ file that fits on A4 or US Letter.
 
 The foot of each page has the command that makes its maze again, so you can add `-k` later. The
 largest maze takes about two seconds.
+
+## Printing
+Open the file in Chromium and print it on A4 or US Letter, in portrait, with the default margins and
+scale. The page takes one sheet. A key takes several if it would be too small to read on one: its
+lines of turns are at least 8 points, and nothing in it is under 6.
+
+A key's sheets, each 210 by 279 mm, lie one below another in its file, and Chromium prints each on
+its own piece of paper. Other programs may not divide it into sheets. To print from one of those,
+save the key as a PDF from Chromium first.
+
+The page's squares depend on the maze's longer side. They're 22 mm across at 7, about 20 mm at 8, and
+16 to 18 mm at 9 or 10, where buttons or small counters serve better than coins.
 
 ## How it works
 src/designer.stet starts with an empty room, and makes thousands of small edits to the walls, the
@@ -54,8 +66,12 @@ found or accepted.
   maps' own labels, checks each line, route, number and tinted pocket, and searches for a quicker
   way out or one with no lure. It also checks that no map is cropped or overlaps another. The drawn
   walls are checked on random mazes too.
-- **That each page prints on one sheet** of A4 or US Letter. Chromium prints one page and its key,
-  if it's installed. No test looks at the printed picture.
+- **That a key can be read, and that its sheets have each turn once.** A model measures all of the
+  type in those keys, and in made-up ones of every size. It also checks that no text overlaps other
+  text or reaches a sheet's edge, going by Helvetica's rough widths.
+- **That each sheet prints on its own piece** of A4 or US Letter, whole and at full size. If Chromium
+  and python3 are installed, one page and two keys are printed to PDF, and the size and place of
+  their text is read back. No test looks at the printed picture.
 - **The printed rules.** They have to match, word for word, the ones that the model was written
   from. That those words mean what the model and `follows_habit` do was checked by eye.
 - **That a footer gives the same maze again,** for 50 seeds at every level, width and height. They
