@@ -23,8 +23,8 @@ None.
 ## Other rules
 - The exit is a gap in the outer wall. Stepping through it takes a turn and ends the game, so the
   slime still gets its two steps while the reader stands beside the gap.
-- A pocket is a square with walls on three sides, counting the outer wall. The slime is trapped there
-  if it can't move at all for a whole turn.
+- A pocket is a square with walls on three sides, counting the outer wall. The slime is trapped
+  there if it can't move at all for a whole turn.
 - In a lure, the slime walks into the pocket that traps it. Sitting where it started doesn't count,
   but being led back there does. It counts even if the reader had no choice. The program gives out
   only mazes that need a lure.
@@ -40,9 +40,9 @@ None.
 - Every square can be walked to, so no part of a maze is sealed off.
 - The key begins a new map after seven turns, or when a coin comes back to a square. The step
   through the gap joins the last map.
-- A key is scaled to fill one sheet if its type then meets rule 9. Otherwise it has four maps on each
-  sheet, two by two, and one to four on the last. A map and its lines stay whole on one sheet, and
-  the turns' numbers run on from sheet to sheet.
+- A key is scaled to fill one sheet if its type then meets rule 9. Otherwise it has four maps on
+  each sheet, two by two, and one to four on the last. A map and its lines stay whole on one sheet,
+  and the turns' numbers run on from sheet to sheet.
 - Each sheet of a key has its title and the footer. If there are several, each also says which it
   is, as in "Sheet 2 of 5".
 - The page is written before the key. If `--key` leads to the page's file by any name, the page

@@ -30,8 +30,8 @@ A key's sheets, each 210 by 279 mm, lie one below another in its file, and Chrom
 its own piece of paper. Other programs may not divide it into sheets. To print from one of those,
 save the key as a PDF from Chromium first.
 
-The page's squares depend on the maze's longer side. They're 22 mm across at 7, about 20 mm at 8, and
-16 to 18 mm at 9 or 10, where buttons or small counters serve better than coins.
+The page's squares depend on the maze's longer side. They're 22 mm across at 7, about 20 mm at 8,
+and 16 to 18 mm at 9 or 10, where buttons or small counters serve better than coins.
 
 ## How it works
 src/designer.stet starts with an empty room, and makes thousands of small edits to the walls, the
@@ -69,9 +69,9 @@ found or accepted.
 - **That a key can be read, and that its sheets have each turn once.** A model measures all of the
   type in those keys, and in made-up ones of every size. It also checks that no text overlaps other
   text or reaches a sheet's edge, going by Helvetica's rough widths.
-- **That each sheet prints on its own piece** of A4 or US Letter, whole and at full size. If Chromium
-  and python3 are installed, one page and two keys are printed to PDF, and the size and place of
-  their text is read back. No test looks at the printed picture.
+- **That each sheet prints on its own piece** of A4 or US Letter, whole and at full size. If
+  Chromium and python3 are installed, one page and two keys are printed to PDF, and the size and place
+  of their text is read back. No test looks at the printed picture.
 - **The printed rules.** They have to match, word for word, the ones that the model was written
   from. That those words mean what the model and `follows_habit` do was checked by eye.
 - **That a footer gives the same maze again,** for 50 seeds at every level, width and height. They

@@ -46,7 +46,8 @@ sheets = open(svg_name, encoding="utf-8").read().split("<rect width=")[1:]
 pages = list(pages_in(open(pdf_name, "rb").read()))
 check(len(pages) == len(sheets), f"{len(sheets)} sheets take {len(pages)} pieces of paper")
 for number, (sheet, (width, height, commands)) in enumerate(zip(sheets, pages), 1):
-    check((round(width * MM_PER_POINT), round(height * MM_PER_POINT)) == PAPERS[paper], "wrong paper")
+    paper_size = (round(width * MM_PER_POINT), round(height * MM_PER_POINT))
+    check(paper_size == PAPERS[paper], f"the paper is {paper_size} mm")
 
     sizes, places = zip(*texts_in(commands, height))
     check(len(sizes) == len(re.findall(r"<text[^>]*>[^<]", sheet)), f"sheet {number} isn't whole")
