@@ -16,9 +16,16 @@ None.
    one, so a seed may change its maze if that maze broke a rule.
 8. If the program says that all went well, I have the whole page, and the whole key if I asked for
    it, each in a file of its own.
-9. At every size and level, I can read the printed key: nothing is under 6 points, no line of turns
+9. At every size and length, I can read the printed key: nothing is under 6 points, no line of turns
    is under 8, and nothing overlaps or is cut by a sheet's edge.
 10. The key's sheets, read in order, show every turn of the quickest escape exactly once.
+11. If I choose a length, the quickest escape takes exactly that many turns. Every allowed length
+    works at every seed.
+12. In a booklet, each maze's quickest escape is longer than the one before, and no two mazes have
+    the same walls.
+13. The key numbered 3 solves the maze numbered 3, and every footer makes the same maze or booklet
+    again.
+14. Whatever holds for one maze and its key holds for each one in a booklet.
 
 ## Other rules
 - The exit is a gap in the outer wall. Stepping through it takes a turn and ends the game, so the
@@ -45,7 +52,17 @@ None.
   and the turns' numbers run on from sheet to sheet.
 - Each sheet of a key has its title and the footer. If there are several, each also says which it
   is, as in "Sheet 2 of 5".
+- Two mazes have the same walls if their inner walls are the same, wherever their exits are.
+- A booklet's mazes have seeds of their own, of at most nine digits, which come from the booklet's.
+  The cover's footer always has `--turns A-B`, even if that was left out.
+- A booklet's maze, and each sheet of its key, says which it is, as in "Maze 3 of 8". Each key begins
+  on a new sheet, laid out as it would be alone, and "Sheet 2 of 5" counts only its own sheets.
+- A booklet is listed only once everything is saved, and not if it or its keys went to standard
+  output, by any name.
+- A booklet is saved as a page is, and its keys as a key is.
 - The page is written before the key. If `--key` leads to the page's file by any name, the page
   stays and the key isn't saved. For a page that's printed, that file is standard output.
-- The exit code is 2 for that or for a wrong option, 1 if a page can't be written, and 141 if the
-  pipe that it's printed to has closed.
+- The exit code is 2 for that or for a wrong option, 1 if a page or the list can't be written, and
+  141 if the pipe that it's printed to has closed.
+- A wrong `--turns` or `--count` writes no file, and the message names the option and what's
+  allowed. Too few lengths for a booklet's mazes are refused even if they're the default ones.
