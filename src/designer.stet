@@ -14,11 +14,39 @@ pub table Level | turns_per_square: Int {
   hard          | 4
 }
 
+pub const min_turns = 8
+
+// The longest escape that can be asked for. The designer may never find a longer one.
+pub fn max_turns(width: Side, height: Side) -> Int { min(5 * width * height / 4, 99) }
+
+// A level is only an aim, but a number of turns has to be met exactly.
+pub type Length = level(Level) | turns(Int)
+
 // All that decides which maze is made.
-pub data Recipe { width: Side, height: Side, level: Level, seed: u64 }
+pub data Recipe { width: Side, height: Side, length: Length, seed: u64 }
+  where if length is :turns(turns) { min_turns <= turns <= max_turns(width, height) }
 
 // How long the designer would like the key to be.
-pub fn Recipe.wanted_turns(self) -> Int { (@width + @height) * @level.turns_per_square }
+pub fn Recipe.wanted_turns(self) -> Int {
+  match @length {
+    :level(level) => (@width + @height) * level.turns_per_square
+    :turns(turns) => turns
+  }
+}
+
+fn Recipe.allows(self, puzzle: Puzzle) -> Bool {
+  @length is :level(_) or puzzle.key.size == @wanted_turns()
+}
+
+// Returns the command that makes this maze.
+pub fn Recipe.command(self) -> Text {
+  length = match @length {
+    :level(level) => "--level {level.name}"
+    :turns(turns) => "--turns {turns}"
+  }
+
+  "slime --seed {@seed} --width {@width} --height {@height} {length}"
+}
 
 // A maze in the making. It has an escape, but may not need a lure yet.
 type Draft { maze: Maze, start: Position, score: Int }
@@ -30,6 +58,8 @@ const edits_per_attempt = 20_000
 const first_tolerance = 60
 
 pub fn design(recipe: Recipe) -> Puzzle {
+  claim if recipe.length is :turns(turns) { result.key.size == turns }
+
   var rng = random.new(recipe.seed)
   loop {
     if anneal(recipe, edit rng) is some(puzzle) { return puzzle }
@@ -38,6 +68,8 @@ pub fn design(recipe: Recipe) -> Puzzle {
 
 // Returns the best puzzle that this attempt came across, if there was one.
 fn anneal(recipe: Recipe, edit rng: Rng) -> Puzzle? {
+  claim if result is some(found) { recipe.allows(found) }
+
   var draft = first_draft(recipe, edit rng)
   var best: Puzzle? = none, best_score = Int.min_value()
   for edits_left in reverse 0..edits_per_attempt {
@@ -49,7 +81,10 @@ fn anneal(recipe: Recipe, edit rng: Rng) -> Puzzle? {
 
     draft = edited
     if draft.score > best_score {
-      best = Puzzle(draft.maze, draft.start) catch puzzle.Rejection(_) { continue }
+      found = Puzzle(draft.maze, draft.start) catch puzzle.Rejection(_) { continue }
+      if not recipe.allows(found) { continue }
+
+      best = found
       best_score = draft.score
     }
   }

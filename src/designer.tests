@@ -1,4 +1,4 @@
-const usual = Recipe { width: 7, height: 7, level: :medium, seed: 1 }
+const usual = Recipe { width: 7, height: 7, length: :level(:medium), seed: 1 }
 
 test "a recipe always gives the same maze, and another seed gives another" {
   small = Recipe { ..usual, width: 5, height: 5 }
@@ -8,7 +8,7 @@ test "a recipe always gives the same maze, and another seed gives another" {
 
 test "each level gets a key of its own length, which lures the slime more than once" {
   set_time_limit(120s)
-  recipe = Recipe { ..usual, level: each(Level.all) }
+  recipe = Recipe { ..usual, length: :level(each(Level.all)) }
   made = design(recipe)
   expect made.key.size == recipe.wanted_turns()
   expect pockets_used(made.maze, replay(made.maze, made.start, made.key)) >= 2
@@ -17,9 +17,38 @@ test "each level gets a key of its own length, which lures the slime more than o
 test "even the smallest and narrowest mazes come out whole" {
   set_time_limit(120s)
   (width, height) = each((4, 4), (4, 10), (10, 4))
-  made = design(Recipe { width, height, level: each(Level.easy, Level.hard), seed: 0 })
+  made = design(Recipe { width, height, length: :level(each(Level.easy, Level.hard)), seed: 0 })
   expect made.maze.width == width and made.maze.height == height
   expect made.maze.is_connected() and made.maze.is_outer(made.maze.exit)
   expect made.start.reader != made.start.slime
   expect made.maze.squares().has(made.start.reader) and made.maze.squares().has(made.start.slime)
+}
+
+test max_turns {
+  4, 4   => 20
+  6, 5   => 37
+  7, 7   => 61
+  7, 10  => 87
+  8, 10  => 99
+  10, 10 => 99
+}
+
+test "the smallest maze can be made at every length" {
+  set_time_limit(120s)
+  turns = each(8..=20)
+  made = design(Recipe { width: 4, height: 4, length: :turns(turns), seed: each(u64(0), 1) })
+  expect made.key.size == turns and made.maze.is_connected()
+}
+
+test "the designer starts again if an attempt misses the chosen length" {
+  recipe = Recipe { width: 4, height: 4, length: :turns(20), seed: 1 }
+  var rng = random.new(recipe.seed)
+  expect anneal(recipe, edit rng) is none
+  expect design(recipe).key.size == 20
+}
+
+test "a recipe's command gives its level or its turns" {
+  expect usual.command() == "slime --seed 1 --width 7 --height 7 --level medium"
+  expect Recipe { ..usual, height: 5, length: :turns(30) }.command()
+    == "slime --seed 1 --width 7 --height 5 --turns 30"
 }

@@ -16,7 +16,7 @@ test "the key words each turn of both coins" {
 
 test "the key says how to read it, and which maze it's for" {
   (maze, start) = sketch(one_lure)
-  key = draw(Puzzle(maze, start), Recipe { width: 4, height: 4, level: :easy, seed: 9 })
+  key = draw(Puzzle(maze, start), Recipe { width: 4, height: 4, length: :level(:easy), seed: 9 })
   expect words_on(key)
     == [
       "Outwit the Slime: the key",
@@ -61,7 +61,7 @@ fn made_up_stages(maze: Maze, sizes: [StageSize]) -> List<List<Turn>> {
 fn check_made_up_key(width: Side, height: Side, sizes: [StageSize], seed: u64) {
   (maze, _) = random_maze(width, height, seed)
   all_stages = made_up_stages(maze, sizes)
-  recipe = Recipe { width, height, level: :medium, seed }
+  recipe = Recipe { width, height, length: :level(:medium), seed }
   key = draw_stages(maze, all_stages, recipe)
   layout.check_key(key)
   ruler.check_readable(key)

@@ -26,7 +26,8 @@ type KeySharesPagesFile {}
 
 fn run(options: Options) {
   seed = options.seed else u64(Random.below(random_seed_count))
-  recipe = Recipe { width: options.width, height: options.height, level: options.level, seed }
+  length = designer.Length.level(options.level)
+  recipe = Recipe { width: options.width, height: options.height, length, seed }
   puzzle = designer.design(recipe)
   out = options.out?.path()
   page: Path = out else "/dev/stdout"

@@ -34,7 +34,7 @@ fn sheet(title: Str, subtitle: Str, body: Html, recipe: Recipe) -> Html {
     <text class="title centered" x="{center}" y="190">{title}</text>
     <text class="centered" x="{center}" y="258">{subtitle}</text>
     {body}
-    <text class="footer centered" x="{center}" y="{footer_y}">{command_for(recipe)}</text>
+    <text class="footer centered" x="{center}" y="{footer_y}">{recipe.command()}</text>
 
     """
 }
@@ -70,10 +70,6 @@ fn stack(title: Str, drawings: [Html]) -> Html {
     {stacked}</svg>
 
     """
-}
-
-fn command_for(recipe: Recipe) -> Text {
-  "slime --seed {recipe.seed} --width {recipe.width} --height {recipe.height} --level {recipe.level.name}"
 }
 
 // Scales `part` of a drawing to fit the frame, and centers it there.

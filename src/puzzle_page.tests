@@ -3,7 +3,7 @@ import ./tabletop { tables_on, words_on }
 
 fn page() -> Text {
   (maze, start) = sketch(one_lure)
-  draw(Puzzle(maze, start), Recipe { width: 4, height: 4, level: :easy, seed: 9 })
+  draw(Puzzle(maze, start), Recipe { width: 4, height: 4, length: :level(:easy), seed: 9 })
 }
 
 test "the page prints the habit, the turns to aim for and the command that makes it again" {
