@@ -1,22 +1,24 @@
 import cli
 import io
-import ./designer { Level, Recipe }
+import ./designer { Level }
 import ./key_page
 import ./maze { Side }
 import ./puzzle_page
+import ./request { Wishes }
 
 // Makes a maze in which you have to outwit a slime, as an SVG page to print.
 data Options {
-  width: Side = 7,         // squares across
-  height: Side = 7,        // squares down
-  level: Level = :medium,  // how long the escape is
-  seed: u64?,              // which maze to make; a random one if it's left out
-  out: cli.File?,          // save the page here instead of printing it
-  key: cli.File?,          // also save the key, which shows the quickest escape
+  width: Side = 7,   // squares across
+  height: Side = 7,  // squares down
+  level: Level?,     // about how long the escape is; medium if it's left out
+  turns: Text?,      // the escape's exact length, from 8 to 5/4 of the squares and at most 99
+  seed: u64?,        // which maze to make; a random one if it's left out
+  out: cli.File?,    // save the page here instead of printing it
+  key: cli.File?,    // also save the key, which shows the quickest escape
 }
 
 Options is cli.Cli {
-  level as "--level", out as "-o --out FILE", key as "-k --key FILE"
+  level as "--level", turns as "--turns N", out as "-o --out FILE", key as "-k --key FILE"
 }
 
 // A random seed is short enough to type back in from a printed page.
@@ -26,8 +28,14 @@ type KeySharesPagesFile {}
 
 fn run(options: Options) {
   seed = options.seed else u64(Random.below(random_seed_count))
-  length = designer.Length.level(options.level)
-  recipe = Recipe { width: options.width, height: options.height, length, seed }
+  recipe = request.read(Wishes {
+    width: options.width,
+    height: options.height,
+    level: options.level,
+    turns: options.turns,
+    seed,
+  })
+
   puzzle = designer.design(recipe)
   out = options.out?.path()
   page: Path = out else "/dev/stdout"
@@ -52,6 +60,7 @@ fn main() -> u8 {
   run(options) catch e {
     return match e {
       io.Error(reason) => io.report(1, "slime: {reason}")
+      request.Refusal(refusal) => cli.report(cli.invalid("slime", refusal.message()))
       KeySharesPagesFile(_) =>
         io.report(2, "slime: --key is the same file as the page, so the key wasn't saved")
     }

@@ -100,27 +100,33 @@ test "the key never replaces the page" with scenarios {
   })
 }
 
+// Checks every rule of one maze from its page and its key alone, and returns the turns it takes.
+fn check_maze(width: Int, height: Int, page: Str, key: Str) -> Int {
+  [maze] = tables_on(page) else panic("the page should have one maze")
+  expect maze.size == (100 * width, 100 * height) and maze.is_connected()
+
+  layout.check_page(page)
+  layout.check_key(key)
+  ruler.check_readable(key)
+
+  turns = follow_key(maze, key)
+  expect key.contains("takes {turns} turns.") and page.contains("in {turns} turns?")
+  expect maze.can_win(turns) and not maze.can_win(turns - 1)
+
+  // So a shortest walk takes fewer turns than any win.
+  expect maze.can_win(turns - 1, has_slime: false)
+  expect not maze.can_win(Int.max_value(), may_lure: false)
+  turns
+}
+
 fn check_pages(width: Int, height: Int, level: Level, seed: Int) {
   options = "--width {width} --height {height} --level {level.name} --seed {seed}"
   footer = ">slime --seed {seed} --width {width} --height {height} --level {level.name}<"
   with_tool(() => {
     page = run_command("{options} -k key.svg").stdout
-    [maze] = tables_on(page) else panic("the page should have one maze")
-    expect maze.size == (100 * width, 100 * height) and maze.is_connected()
-
     key = read_file("key.svg") else panic("there's no key")
-    layout.check_page(page)
-    layout.check_key(key)
-    ruler.check_readable(key)
-
-    turns = follow_key(maze, key)
-    expect key.contains("takes {turns} turns.") and key.contains(footer) and page.contains(footer)
-    expect page.contains("in {turns} turns?")
-    expect maze.can_win(turns) and not maze.can_win(turns - 1)
-
-    // So a shortest walk takes fewer turns than any win.
-    expect maze.can_win(turns - 1, has_slime: false)
-    expect not maze.can_win(Int.max_value(), may_lure: false)
+    _ = check_maze(width, height, page, key)
+    expect key.contains(footer) and page.contains(footer)
   })
 }
 
@@ -172,5 +178,31 @@ test "a long key that can't be saved leaves the whole page" with scenarios {
     expect refused.exit_code == exit_code and refused.stdout == "" and refused.stderr.contains(word)
     expect read_file("maze.svg") == run_command(options).stdout
     expect read_file("missing/key.svg") is none
+  })
+}
+
+test "a maze of a chosen length takes just that many turns, and its footer says so" with scenarios {
+  set_time_limit(120s)
+  (width, height, turns) = each((7, 7, 61), (4, 4, 8), (4, 4, 20), (10, 10, 8), (8, 10, 99))
+  options = "--seed 3 --width {width} --height {height} --turns {turns}"
+  with_tool(() => {
+    expect run_command("{options} -o maze.svg -k key.svg") == CommandResult {}
+    page = read_file("maze.svg") else panic("there's no page")
+    key = read_file("key.svg") else panic("there's no key")
+    expect check_maze(width, height, page, key) == turns
+    expect page.contains(">slime {options}<") and key.contains(">slime {options}<")
+  })
+}
+
+test "a refusal names the option and what's allowed, and nothing is made" with scenarios {
+  (options, message) = each(
+    ("--width 6 --height 5 --turns 38", "--turns must be one number from 8 to 37 at this size"),
+    ("--turns many", "--turns must be one number from 8 to 61 at this size"),
+    ("--turns 9 --level easy", "--level can't be given with --turns: choose a level or a length"),
+  )
+  with_tool(() => {
+    expect run_command("{options} -o maze.svg -k key.svg")
+      == CommandResult { exit_code: 2, stderr: "slime: {message} (see --help)\n" }
+    expect read_file("maze.svg") is none and read_file("key.svg") is none
   })
 }
