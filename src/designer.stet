@@ -19,6 +19,9 @@ pub const min_turns = 8
 // The longest escape that can be asked for. The designer may never find a longer one.
 pub fn max_turns(width: Side, height: Side) -> Int { min(5 * width * height / 4, 99) }
 
+// A seed that the program picks is short enough to type back in from a printed page.
+pub const short_seed_count = 1_000_000_000
+
 // A level is only an aim, but a number of turns has to be met exactly.
 pub type Length = level(Level) | turns(Int)
 

@@ -21,13 +21,10 @@ Options is cli.Cli {
   level as "--level", turns as "--turns N", out as "-o --out FILE", key as "-k --key FILE"
 }
 
-// A random seed is short enough to type back in from a printed page.
-const random_seed_count = 1_000_000_000
-
 type KeySharesPagesFile {}
 
 fn run(options: Options) {
-  seed = options.seed else u64(Random.below(random_seed_count))
+  seed = options.seed else u64(Random.below(designer.short_seed_count))
   recipe = request.read(Wishes {
     width: options.width,
     height: options.height,

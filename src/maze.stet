@@ -52,6 +52,15 @@ pub spec fn is_same_line(a: Edge, b: Edge) -> Bool {
   a == b or (is_beside(a.square, a.side, b.square) and is_beside(b.square, b.side, a.square))
 }
 
+// Whether one maze has an inner wall where the other has none. Their exits don't count.
+pub spec fn walls_differ(a: Maze, b: Maze) -> Bool {
+  any edge: Edge {
+    a.contains(edge.square)
+      and not is_on_border(a.width, a.height, edge)
+      and a.has_wall(edge.square, edge.side) != b.has_wall(edge.square, edge.side)
+  }
+}
+
 // A wall blocks both ways.
 pub proof fn walls_have_two_sides(maze: Maze, a: Edge, b: Edge) {
   require maze.contains(a.square) and maze.contains(b.square) and is_same_line(a, b)
@@ -121,6 +130,20 @@ pub fn Maze.is_pocket(self, square: Square) -> Bool {
 }
 
 pub fn Maze.inner_wall_count(self) -> Int { @inner_walls.count(is_present => is_present) }
+
+// Compares the inner walls of two mazes of one size.
+pub fn Maze.has_same_walls(self, other: Maze) -> Bool {
+  claim result or walls_differ(self, other)
+
+  for square in @squares() {
+    for side in Direction.all {
+      if @is_outer(Edge { square, side }) { continue }
+      if @has_wall(square, side) != other.has_wall(square, side) { return false }
+    }
+  }
+
+  true
+}
 
 // Whether every square can be walked to from the exit.
 pub fn Maze.is_connected(self) -> Bool {

@@ -40,3 +40,11 @@ test "a pocket has three walls, and a fourth cuts it off" {
   maze.set_wall(Edge { square: corner, side: :up }, true)
   expect not maze.is_pocket(corner) and not maze.is_connected()
 }
+
+test "one inner wall tells two mazes apart, but an exit doesn't" (edge: Edge) {
+  empty = Maze(max_side, max_side)
+  var maze = copy empty
+  if maze.is_outer(edge) { maze.move_exit(edge) } else { maze.set_wall(edge, true) }
+  expect maze.has_same_walls(empty) == maze.is_outer(edge)
+  expect empty.has_same_walls(maze) == maze.is_outer(edge)
+}
