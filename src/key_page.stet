@@ -32,20 +32,23 @@ const map_type = 31.0
 const min_line_points = 8.0
 const min_map_points = 6.0
 
+const title = "Outwit the Slime: the key"
 const legend = "Numbers show where each coin ends a turn. The slime’s route is dashed, and a pocket that traps it is green."
 
 data Panel { drawing: Html, width: Int, height: Int }
 
-pub fn draw(puzzle: Puzzle, recipe: Recipe) -> Text {
+pub fn draw(puzzle: Puzzle, recipe: Recipe) -> Text { paper.file(title, sheets(puzzle, recipe)) }
+
+pub fn sheets(puzzle: Puzzle, recipe: Recipe) -> List<Html> {
   draw_stages(puzzle.maze, stages.divide(replay(puzzle.maze, puzzle.start, puzzle.key)), recipe)
 }
 
-fn draw_stages(maze: Maze, all_stages: [List<Turn>], recipe: Recipe) -> Text {
+fn draw_stages(maze: Maze, all_stages: [List<Turn>], recipe: Recipe) -> List<Html> {
   heading: Html = "<text class='centered' x='{paper.center}' y='304'>{legend}</text>\n"
   bodies = arrange(maze, all_stages).map(maps => Html.join([heading, maps]))
   turn_count = all_stages.sum(stage => stage.size) + 1  // The last is the step through the gap.
   subtitle = "The quickest escape takes {turn_count} turns. Read the maps from left to right."
-  paper.sheets("Outwit the Slime: the key", subtitle, bodies, recipe)
+  paper.numbered(bodies.map(body => paper.sheet(title, subtitle, body, recipe.command())))
 }
 
 // Returns the panels of each sheet, drawn in place.

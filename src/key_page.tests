@@ -62,7 +62,7 @@ fn check_made_up_key(width: Side, height: Side, sizes: [StageSize], seed: u64) {
   (maze, _) = random_maze(width, height, seed)
   all_stages = made_up_stages(maze, sizes)
   recipe = Recipe { width, height, length: :level(:medium), seed }
-  key = draw_stages(maze, all_stages, recipe)
+  key = paper.file(title, draw_stages(maze, all_stages, recipe))
   layout.check_key(key)
   ruler.check_readable(key)
 
@@ -74,7 +74,7 @@ fn check_made_up_key(width: Side, height: Side, sizes: [StageSize], seed: u64) {
   // The key is scaled to fill one sheet just when the ruler finds that large enough.
   whole = largest_grid(panels_for(maze, all_stages, compact))
   scaled = paper.fit(whole.drawing, whole.bounds, panels_frame)
-  measured = ruler.writing_on(paper.sheets("", "", [scaled], recipe))
+  measured = ruler.writing_on(paper.file("", [paper.sheet("", "", scaled, recipe.command())]))
   expect key.contains(scaled.xml())
     == measured.all(writing => writing.points >= writing.min_points())
 }

@@ -11,6 +11,8 @@ const small = "--width 4 --height 5"
 
 fn with_tool(scene: fn()) { scenarios.run(main, autostart: false, files: [], scene) }
 
+fn saved(name: Str) -> Text { read_file(name) else panic("there's no {name}") }
+
 test "the page is the same whether it's printed or saved" with scenarios {
   with_tool(() => {
     printed = run_command("{small} --seed 3")
@@ -169,6 +171,16 @@ test "a key that's large enough on one sheet keeps its look" with scenarios {
   })
 }
 
+test "so do a page and a key of several sheets" with scenarios {
+  with_tool(() => {
+    expect run_command("--seed 1 --level hard -o maze.svg -k key.svg") == CommandResult {}
+    expect codec.hex(sha256.sha256(saved("maze.svg")))
+      == "e8757abaaa9058681075a81d57d91b8807d99016932e0a58604c82ca1e111fbb"
+    expect codec.hex(sha256.sha256(saved("key.svg")))
+      == "6bcc09026c66ebf080f55a9d498dc6f0e8115c1a09e1234bea1b95bb81795b83"
+  })
+}
+
 test "a long key that can't be saved leaves the whole page" with scenarios {
   set_time_limit(120s)
   (key, exit_code, word) = each(("./maze.svg", 2, "same"), ("missing/key.svg", 1, "missing"))
@@ -187,8 +199,7 @@ test "a maze of a chosen length takes just that many turns, and its footer says 
   options = "--seed 3 --width {width} --height {height} --turns {turns}"
   with_tool(() => {
     expect run_command("{options} -o maze.svg -k key.svg") == CommandResult {}
-    page = read_file("maze.svg") else panic("there's no page")
-    key = read_file("key.svg") else panic("there's no key")
+    (page, key) = (saved("maze.svg"), saved("key.svg"))
     expect check_maze(width, height, page, key) == turns
     expect page.contains(">slime {options}<") and key.contains(">slime {options}<")
   })

@@ -1,6 +1,5 @@
 // The sheets that the page and the key are drawn on. Lengths are in tenths of a millimeter.
 import markup
-import ./designer { Recipe }
 
 // The sheet is as wide as A4 and as tall as US Letter, so that it fits on either.
 const width = 2100
@@ -18,25 +17,33 @@ pub data Frame { x: Int, y: Int, width: Int, height: Int }
 // Returns the size in points of type that's this many tenths of a millimeter.
 pub fn points(size: F64) -> F64 { size * 72.0 / 254.0 }
 
-// Returns a whole SVG file, with a sheet for each body, one below another. Each sheet's footer has
-// the command that makes the same maze again.
-pub fn sheets(title: Str, subtitle: Str, bodies: [Html], recipe: Recipe) -> Text {
-  require not bodies.is_empty()
-
-  drawings = bodies.map(body => sheet(title, subtitle, body, recipe))
-  file = if drawings is [only] { single(title, only) } else { stack(title, drawings) }
-  file.xml()
-}
-
-fn sheet(title: Str, subtitle: Str, body: Html, recipe: Recipe) -> Html {
+// `command` goes in the footer, and makes the same maze or booklet again.
+pub fn sheet(title: Str, subtitle: Str, body: Html, command: Str) -> Html {
   """
     <rect width="{width}" height="{height}" fill="white"/>
     <text class="title centered" x="{center}" y="190">{title}</text>
     <text class="centered" x="{center}" y="258">{subtitle}</text>
     {body}
-    <text class="footer centered" x="{center}" y="{footer_y}">{recipe.command()}</text>
+    <text class="footer centered" x="{center}" y="{footer_y}">{command}</text>
 
     """
+}
+
+// Loose sheets get mixed up, so each says which it is, if there are several.
+pub fn numbered(sheets: [Html]) -> List<Html> {
+  if sheets.size == 1 { return copy sheets }
+  List.filled_by(sheets.size, at => """
+    {sheets[at]}<text x="{width - margin}" y="{footer_y}" text-anchor="end">Sheet {at + 1} of {sheets.size}</text>
+
+    """)
+}
+
+// Returns a whole SVG file, with the sheets one below another.
+pub fn file(title: Str, sheets: [Html]) -> Text {
+  require not sheets.is_empty()
+
+  svg = if sheets is [only] { single(title, only) } else { stack(title, sheets) }
+  svg.xml()
 }
 
 fn single(title: Str, drawing: Html) -> Html {
@@ -49,15 +56,14 @@ fn single(title: Str, drawing: Html) -> Html {
     """
 }
 
-// Loose sheets get mixed up, so each says which it is. stack_style.html spreads them out to print,
-// which makes the picture taller, so they keep to its top.
+// stack_style.html spreads the sheets out to print, which makes the picture taller, so they keep to
+// its top.
 fn stack(title: Str, drawings: [Html]) -> Html {
   var stacked: Html = ""
   for at, drawing in drawings {
     stacked.add("""
       <g class="sheet" style="--sheets-above: {at}" transform="translate(0 {at * height})">
-      {drawing}<text x="{width - margin}" y="{footer_y}" text-anchor="end">Sheet {at + 1} of {drawings.size}</text>
-      </g>
+      {drawing}</g>
 
       """)
   }

@@ -7,6 +7,8 @@ import ./maze { Direction, Edge, Maze, Square }
 import ./paper { Frame, margin, paragraph }
 import ./puzzle { Puzzle }
 
+pub const title = "Outwit the Slime"
+
 const your_turn = """
   Step one square left, right, up or down, or pause where you are. Nobody can cross a wall.
   You lose if you ever share a square with the slime. You win as soon as you step out through the gap.
@@ -38,12 +40,14 @@ const habit: List<Rule> = [
 
 const maze_frame = Frame { x: margin, y: 285, width: paper.inner_width, height: 1800 }
 
-pub fn draw(puzzle: Puzzle, recipe: Recipe) -> Text {
+pub fn draw(puzzle: Puzzle, recipe: Recipe) -> Text { paper.file(title, [sheet(puzzle, recipe)]) }
+
+pub fn sheet(puzzle: Puzzle, recipe: Recipe) -> Html {
   drawing: Html =
     "{board.draw(puzzle.maze)}{board.exit_arrow(puzzle.maze.exit)}{board.coins(puzzle.start)}"
   body: Html = "{paper.fit(drawing, board.bounds(puzzle.maze), maze_frame)}{rules(2130)}"
   subtitle = "Put one coin on the smiling face, which is you, and one on the slime. Can you get out in {puzzle.key.size} turns?"
-  paper.sheets("Outwit the Slime", subtitle, [body], recipe)
+  paper.sheet(title, subtitle, body, recipe.command())
 }
 
 fn rules(top: Int) -> Html {
