@@ -119,9 +119,44 @@ pub fn check_key(key: Str) {
     check_panels(sheet, is_last: at == sheets.size - 1)
   }
 
-  // The sheets lie one below another, in order.
-  titles = ruler.writing_on(key).filter(writing => writing.words.starts_with("Outwit"))
-  expect titles.map(title => title.sheets_above()) == List.filled_by(sheets.size, at => F64(at))
+  check_order(key)
+}
+
+// The sheets lie one below another, in order.
+fn check_order(file: Str) {
+  titles = ruler.writing_on(file).filter(writing => writing.words.starts_with("Outwit"))
+  expect titles.map(title => title.sheets_above())
+    == List.filled_by(sheets_in(file).size, at => F64(at))
+}
+
+// After its cover, if it has one, a booklet's file has just the sheets of these files, in order.
+// Each is drawn as it is there, and then says which maze it's for.
+pub fn check_booklet(file: Str, files_alone: [Text], covers: Int) {
+  check_nesting(file)
+  check_styles(file)
+  check_paper(file)
+  check_order(file)
+  for on_sheet in ruler.writing_on(file).chunks_by(writing => writing.sheets_above()) {
+    ruler.check_writing(on_sheet)
+  }
+
+  sheets = sheets_in(file)
+  var next = covers
+  for at, alone in files_alone {
+    for sheet in sheets_in(alone) {
+      expect sheets[next].starts_with(drawing_on(sheet))
+      expect words_on(sheets[next]) == "{words_on(sheet)} Maze {at + 1} of {files_alone.size}"
+      next += 1
+    }
+  }
+
+  expect next == sheets.size
+}
+
+// Leaves out the tags that end a sheet, and those that begin the next. Its last mark is some text.
+fn drawing_on(sheet: Str) -> Text {
+  pieces = sheet.split_text("</text>").list()
+  pieces[..pieces.size - 1].join("</text>")
 }
 
 // The panels show in full, and go from left to right and then down, without overlapping.

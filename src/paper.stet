@@ -38,6 +38,11 @@ pub fn numbered(sheets: [Html]) -> List<Html> {
     """)
 }
 
+// Adds a few words to the left of a sheet's footer.
+pub fn labeled(sheet: Html, label: Str) -> Html {
+  "{sheet}<text class='heading' x='{margin}' y='{footer_y}'>{label}</text>\n"
+}
+
 // Returns a whole SVG file, with the sheets one below another.
 pub fn file(title: Str, sheets: [Html]) -> Text {
   require not sheets.is_empty()

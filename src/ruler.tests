@@ -41,6 +41,10 @@ pub fn writing_on(page: Str) -> List<Writing> {
 pub fn check_readable(key: Str) {
   all_writing = writing_on(key)
   expect all_writing.any(writing => writing.is_in_turn)
+  check_writing(all_writing)
+}
+
+pub fn check_writing(all_writing: [Writing]) {
   for at, writing in all_writing {
     expect writing.points >= writing.min_points()
     expect writing.is_on_one_sheet()
