@@ -1,51 +1,72 @@
 import cli
 import io
+import ./booklet
+import ./booklet_pages
 import ./designer { Level }
 import ./key_page
 import ./maze { Side }
 import ./puzzle_page
 import ./request { Wishes }
 
-// Makes a maze in which you have to outwit a slime, as an SVG page to print.
+// Makes a maze in which you have to outwit a slime, or a booklet of them, as SVG to print.
 data Options {
   width: Side = 7,   // squares across
   height: Side = 7,  // squares down
   level: Level?,     // about how long the escape is; medium if it's left out
-  turns: Text?,      // the escape's exact length, from 8 to 5/4 of the squares and at most 99
-  seed: u64?,        // which maze to make; a random one if it's left out
-  out: cli.File?,    // save the page here instead of printing it
-  key: cli.File?,    // also save the key, which shows the quickest escape
+  // the escape's exact length N, from 8 to 5/4 of the squares and at most 99; with --count, the
+  // first and last mazes' lengths A-B, by default width + height and up to 4 times that
+  turns: Text?,
+  count: Text?,    // make a booklet of 2 to 20 mazes that get harder, and list it if it's saved
+  seed: u64?,      // which maze to make; a random one if it's left out
+  out: cli.File?,  // save the page here instead of printing it
+  key: cli.File?,  // also save the key, which shows the quickest escape
 }
 
 Options is cli.Cli {
-  level as "--level", turns as "--turns N", out as "-o --out FILE", key as "-k --key FILE"
+  level as "--level",
+  turns as "--turns N|A-B",
+  count as "--count N",
+  out as "-o --out FILE",
+  key as "-k --key FILE"
 }
 
 type KeySharesPagesFile {}
 
 fn run(options: Options) {
-  seed = options.seed else u64(Random.below(designer.short_seed_count))
-  recipe = request.read(Wishes {
+  wishes = Wishes {
     width: options.width,
     height: options.height,
     level: options.level,
     turns: options.turns,
-    seed,
-  })
+    count: options.count,
+    seed: options.seed else u64(Random.below(designer.short_seed_count)),
+  }
 
-  puzzle = designer.design(recipe)
-  out = options.out?.path()
+  (out, key) = (options.out?.path(), options.key?.path())
+  match request.read(wishes) {
+    :maze(recipe) => {
+      puzzle = designer.design(recipe)
+      save(out, puzzle_page.draw(puzzle, recipe), key, () => key_page.draw(puzzle, recipe))
+    }
+    :booklet(plan) => {
+      made = booklet.design(plan)
+      save(out, booklet_pages.draw(made), key, () => booklet_pages.draw_keys(made))
+    }
+  }
+}
+
+fn save(out: Path?, drawing: Str, key_out: Path?, draw_key: fn() -> Text) {
   page: Path = out else "/dev/stdout"
 
   // Saving puts a new file in place of the old, and standard output may still lead to the old one.
-  old_file = if options.key is none { none } else { io.stat(page) }
-  io.save_or_print(out, add => add(puzzle_page.draw(puzzle, recipe)))
+  old_file = if key_out is none { none } else { io.stat(page) }
+  io.save_or_print(out, add => add(drawing))
 
-  key = options.key?.path() else return
+  key = key_out else return
 
   // Two names can only be compared once the file exists, so this comes after the page is saved.
   if leads_to(key, io.stat(page)) or leads_to(key, old_file) { fail KeySharesPagesFile {} }
-  io.save_or_print(key, add => add(key_page.draw(puzzle, recipe)))
+  io.save_or_print(key, add => add(draw_key()))
 }
 
 fn leads_to(path: Path, file: io.Stat?) -> Bool {

@@ -5,7 +5,7 @@ import server/scenarios { CommandResult, read_file, run_command }
 import ./key_reader { follow_key }
 import ./layout
 import ./ruler
-import ./tabletop { sheets_in, tables_on }
+import ./tabletop { between, sheets_in, tables_on }
 
 const small = "--width 4 --height 5"
 
@@ -206,14 +206,92 @@ test "a maze of a chosen length takes just that many turns, and its footer says 
 }
 
 test "a refusal names the option and what's allowed, and nothing is made" with scenarios {
+  bad_count = "--count must be a number from 2 to 20"
+  bad_turns = "--turns must be one number from 8 to 37 at this size, or A-B with --count"
+  bad_range = "with --count, --turns must be A-B, each a number from 8 to 61 at this size"
+  bad_level =
+    "--level can't be given with --turns or --count: it's only for one maze with no exact length"
+  too_few = "--count 8 needs --turns A-B with B at least 7 more than A, not 10-16"
   (options, message) = each(
-    ("--width 6 --height 5 --turns 38", "--turns must be one number from 8 to 37 at this size"),
-    ("--turns many", "--turns must be one number from 8 to 61 at this size"),
-    ("--turns 9 --level easy", "--level can't be given with --turns: choose a level or a length"),
+    ("--width 6 --height 5 --turns 38", bad_turns),
+    ("--width 6 --height 5 --turns many", bad_turns),
+    ("--width 6 --height 5 --turns 9-20", bad_turns),
+    ("--count 21", bad_count),
+    ("--count -2", bad_count),
+    ("--count many", bad_count),
+    ("--count 3 --turns 20", bad_range),
+    ("--count 3 --turns 20-62", bad_range),
+    ("--turns 9 --level easy", bad_level),
+    ("--count 3 --level medium", bad_level),
+    ("--count 8 --turns 10-16", too_few),
   )
   with_tool(() => {
     expect run_command("{options} -o maze.svg -k key.svg")
       == CommandResult { exit_code: 2, stderr: "slime: {message} (see --help)\n" }
     expect read_file("maze.svg") is none and read_file("key.svg") is none
+  })
+}
+
+fn footer_of(sheet: Str) -> Str { between(sheet, ">slime ", "<") }
+
+test "each maze in a booklet is what its footer makes, and keeps every rule" with scenarios {
+  set_time_limit(120s)
+  (options, width, height, lengths) = each(
+    ("--seed 5 --count 8", 7, 7, "14 20 26 32 38 44 50 56"),
+    ("--seed 1 --width 4 --height 4 --count 13", 4, 4, "8 9 10 11 12 13 14 15 16 17 18 19 20"),
+    ("--seed 2 --width 6 --height 5 --count 4 --turns 9-37", 6, 5, "9 18 27 37"),
+  )
+  with_tool(() => {
+    expect run_command("{options} -o book.svg -k keys.svg") == CommandResult {}
+    (book, keys) = (saved("book.svg"), saved("keys.svg"))
+    var pages_alone = List<Text>(), keys_alone = List<Text>(), turns = List<Text>()
+    for sheet in sheets_in(book)[1..] {
+      expect run_command("{footer_of(sheet)} -o maze.svg -k key.svg") == CommandResult {}
+      turns.push("{check_maze(width, height, saved("maze.svg"), saved("key.svg"))}")
+      pages_alone.push(saved("maze.svg"))
+      keys_alone.push(saved("key.svg"))
+    }
+
+    expect turns.join(" ") == lengths
+    layout.check_booklet(book, pages_alone, covers: 1)
+    layout.check_booklet(keys, keys_alone, covers: 0)
+
+    mazes = tables_on(book)
+    for at, maze in mazes {
+      expect mazes[..at].all(earlier => earlier.inner_walls() != maze.inner_walls())
+    }
+  })
+}
+
+test "the command on the cover makes a random booklet again, printed or saved" with scenarios {
+  with_tool(() => {
+    book = run_command("{small} --count 2 -k keys.svg").stdout
+    expect run_command("{footer_of(book)} -o book.svg -k later.svg").exit_code == 0
+    expect saved("book.svg") == book and saved("later.svg") == saved("keys.svg")
+    expect run_command("{small} --count 2").stdout != book
+  })
+}
+
+test "keys that can't be saved leave the whole booklet" with scenarios {
+  set_time_limit(120s)
+  (key, exit_code, message) = each(
+    ("./book.svg", 2, "--key is the same file as the page, so the key wasn't saved"),
+    ("missing/keys.svg", 1, "\"missing/keys.svg\": no such file or folder"),
+  )
+  with_tool(() => {
+    expect run_command("--seed 5 --count 2 -o book.svg -k {key}")
+      == CommandResult { exit_code, stderr: "slime: {message}\n" }
+    expect saved("book.svg") == run_command("--seed 5 --count 2").stdout
+  })
+}
+
+test "a booklet that can't be saved is reported, and has no keys" with scenarios {
+  with_tool(() => {
+    expect run_command("{small} --count 2 -o missing/book.svg -k keys.svg") == CommandResult {
+      exit_code: 1,
+      stderr: "slime: \"missing/book.svg\": no such file or folder\n",
+    }
+
+    expect read_file("keys.svg") is none
   })
 }

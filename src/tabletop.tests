@@ -111,6 +111,10 @@ fn Table.mark(self, place: (Int, Int)) -> Text {
   }
 }
 
+pub fn Table.inner_walls(self) -> Set<Spot> {
+  Set.of(@wall_middles.keys().filter(middle => not @is_outside(middle)))
+}
+
 // Returns none if a wall is in the way.
 pub fn Table.go(self, from: Spot, dx: Int, dy: Int) -> Spot? {
   if @wall_middles.has((from.0 + 50 * dx, from.1 + 50 * dy)) { return none }
