@@ -1,6 +1,6 @@
 import cli
 import io
-import ./booklet
+import ./booklet { Booklet }
 import ./booklet_pages
 import ./designer { Level }
 import ./key_page
@@ -48,11 +48,27 @@ fn run(options: Options) {
       puzzle = designer.design(recipe)
       save(out, puzzle_page.draw(puzzle, recipe), key, () => key_page.draw(puzzle, recipe))
     }
-    :booklet(plan) => {
-      made = booklet.design(plan)
-      save(out, booklet_pages.draw(made), key, () => booklet_pages.draw_keys(made))
-    }
+    :booklet(plan) => save_booklet(booklet.design(plan), out, key)
   }
+}
+
+fn save_booklet(made: Booklet, out: Path?, key: Path?) {
+  // A list would spoil a file that's printed. This has to be asked before a save replaces the file
+  // that standard output leads to.
+  is_printed = out is none or is_standard_output(out) or is_standard_output(key)
+  save(out, booklet_pages.draw(made), key, () => booklet_pages.draw_keys(made))
+  if is_printed { return }
+
+  io.with_stdout(add => for line in booklet_pages.contents(made) { add("{line}\n") })
+}
+
+fn is_standard_output(destination: Path?) -> Bool {
+  path = destination else return false
+  standard_output = io.stat("/dev/stdout")
+
+  // A name that can't be looked up is reported when its turn comes to be saved, so that a mistake
+  // in the keys' name doesn't cost the booklet.
+  leads_to(path, standard_output) catch io.Error(_) { false }
 }
 
 fn save(out: Path?, drawing: Str, key_out: Path?, draw_key: fn() -> Text) {

@@ -242,7 +242,10 @@ test "each maze in a booklet is what its footer makes, and keeps every rule" wit
     ("--seed 2 --width 6 --height 5 --count 4 --turns 9-37", 6, 5, "9 18 27 37"),
   )
   with_tool(() => {
-    expect run_command("{options} -o book.svg -k keys.svg") == CommandResult {}
+    var list = ""
+    for at, length in lengths.words().list() { list.add("Maze {at + 1}: {length} turns\n") }
+    expect run_command("{options} -o book.svg -k keys.svg") == CommandResult { stdout: list }
+
     (book, keys) = (saved("book.svg"), saved("keys.svg"))
     var pages_alone = List<Text>(), keys_alone = List<Text>(), turns = List<Text>()
     for sheet in sheets_in(book)[1..] {
@@ -272,7 +275,16 @@ test "the command on the cover makes a random booklet again, printed or saved" w
   })
 }
 
-test "keys that can't be saved leave the whole booklet" with scenarios {
+test "a saved booklet is listed even without keys, and a printed one isn't" with scenarios {
+  with_tool(() => {
+    options = "{small} --seed 1 --count 2"
+    expect run_command("{options} -o book.svg")
+      == CommandResult { stdout: "Maze 1: 9 turns\nMaze 2: 25 turns\n" }
+    expect run_command(options) == CommandResult { stdout: saved("book.svg") }
+  })
+}
+
+test "keys that can't be saved leave the whole booklet, and no list" with scenarios {
   set_time_limit(120s)
   (key, exit_code, message) = each(
     ("./book.svg", 2, "--key is the same file as the page, so the key wasn't saved"),
