@@ -16,7 +16,7 @@ pub fn draw(booklet: Booklet) -> Text {
     sheets.push(with_number(puzzle_page.sheet(entry.puzzle, entry.recipe), booklet, at))
   }
 
-  paper.file("{title}: a booklet", sheets)
+  paper.booklet_file("{title}: a booklet", sheets)
 }
 
 pub fn draw_keys(booklet: Booklet) -> Text {
@@ -27,7 +27,7 @@ pub fn draw_keys(booklet: Booklet) -> Text {
     }
   }
 
-  paper.file("{title}: the keys", sheets)
+  paper.booklet_file("{title}: the keys", sheets)
 }
 
 // Returns a line for each maze, as in "Maze 3: 26 turns".

@@ -9,8 +9,12 @@ pub const inner_width = width - 2 * margin
 pub const center = width / 2
 const footer_y = height - 90
 
+// Only browsers are sure to show an isolated sheet, and this many print in seconds as they are.
+const max_plain_sheets = 30
+
 const style: Html = embed "style.html"
 const stack_style: Html = embed "stack_style.html"
+const booklet_style: Html = embed "booklet_style.html"
 
 pub data Frame { x: Int, y: Int, width: Int, height: Int }
 
@@ -47,8 +51,24 @@ pub fn labeled(sheet: Html, label: Str) -> Html {
 pub fn file(title: Str, sheets: [Html]) -> Text {
   require not sheets.is_empty()
 
-  svg = if sheets is [only] { single(title, only) } else { stack(title, sheets) }
+  svg = if sheets is [only] { single(title, only) } else { stack(title, sheets, stack_style) }
   svg.xml()
+}
+
+// Like `file`, but it prints in place however many sheets it has. One maze's key is too short to
+// need that, and has to stay the file that it always was.
+pub fn booklet_file(title: Str, sheets: [Html]) -> Text {
+  drawings = if sheets.size > max_plain_sheets { sheets.map(isolated) } else { copy sheets }
+  stack(title, drawings, Html.join([stack_style, booklet_style])).xml()
+}
+
+// Chromium paints all of a file's sheets again for each piece of paper, and gives up on a hundred
+// of them after a minute. But it skips a foreignObject that's off the paper.
+fn isolated(sheet: Html) -> Html {
+  // Html allows no interpolation beside these tags, so the sheet's size is written out.
+  opening: Html = "<foreignObject width='2100' height='2790'><svg width='2100' height='2790' viewBox='0 0 2100 2790'>\n"
+  closing: Html = "</svg></foreignObject>\n"
+  Html.join([opening, sheet, closing])
 }
 
 fn single(title: Str, drawing: Html) -> Html {
@@ -63,7 +83,7 @@ fn single(title: Str, drawing: Html) -> Html {
 
 // stack_style.html spreads the sheets out to print, which makes the picture taller, so they keep to
 // its top.
-fn stack(title: Str, drawings: [Html]) -> Html {
+fn stack(title: Str, drawings: [Html], print_style: Html) -> Html {
   var stacked: Html = ""
   for at, drawing in drawings {
     stacked.add("""
@@ -77,7 +97,7 @@ fn stack(title: Str, drawings: [Html]) -> Html {
   """
     <svg xmlns="http://www.w3.org/2000/svg" width="{width / 10}mm" height="{full_height / 10}mm" viewBox="0 0 {width} {full_height}" preserveAspectRatio="xMinYMin" style="--sheets: {drawings.size}">
     <title>{title}</title>
-    {style}{stack_style}
+    {style}{print_style}
     {stacked}</svg>
 
     """

@@ -54,6 +54,7 @@ for number, (sheet, (width, height, commands)) in enumerate(zip(sheets, pages), 
     check(round(sizes[0], 1) == TITLE_POINTS, f"sheet {number} isn't at full size")
     check(min(sizes) >= 6, f"sheet {number} has type of {min(sizes)} points")
 
-    # Chromium rounds A4's height, so each sheet is a third of a millimeter higher than the last.
+    # Chromium rounds A4's height, so each sheet of a lone key is a third of a millimeter higher
+    # than the last.
     is_in_place = abs(min(places) - TITLE_Y) < 2 and abs(max(places) - FOOTER_Y) < 2
     check(is_in_place, f"sheet {number} runs from {min(places)} to {max(places)} mm")
