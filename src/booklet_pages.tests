@@ -18,6 +18,21 @@ test "the cover has the title, each maze with a box to tick, and the booklet's c
   expect sheets_in(front)[0].count("width='42' height='42' fill='none' stroke=") == 3
 }
 
+test "the longest cover fits its sheet" {
+  set_time_limit(120s)
+  made = booklet.design(Plan {
+    width: 5,
+    height: 5,
+    count: 20,
+    first: 8,
+    last: 31,
+    seed: u64.max_value(),
+  })
+
+  pages = made.entries.map(entry => puzzle_page.draw(entry.puzzle, entry.recipe))
+  layout.check_booklet(draw(made), pages, covers: 1)
+}
+
 test "each maze and each key is drawn as it would be alone, with its number" {
   made = short_booklet()
   pages = made.entries.map(entry => puzzle_page.draw(entry.puzzle, entry.recipe))

@@ -1,5 +1,5 @@
 #!/bin/sh
-# Runs the built program, $PROGRAM, on the largest maze. It starts in an empty folder.
+# Runs the built program, $PROGRAM, on the largest maze and booklet. It starts in an empty folder.
 set -eu
 
 largest="--width 10 --height 10 --level hard --seed 18446744073709551615"
@@ -8,7 +8,21 @@ grep -q 'Can you get out in 80 turns?' maze.svg
 grep -q '>80<' key.svg
 "$PROGRAM" $largest | cmp - maze.svg
 
-"$PROGRAM" --help | grep -q usage
+booklet="--seed 18446744073709551615 --width 10 --height 10 --count 20 --turns 80-99"
+"$PROGRAM" $booklet -o book.svg -k keys.svg > list
+for maze in $(seq 20); do echo "Maze $maze: $((79 + maze)) turns"; done | cmp - list
+grep -q ">slime $booklet<" book.svg
+grep -q '>Maze 20 of 20<' keys.svg
+
+# A list that's lost is a failure.
+status=0
+"$PROGRAM" --width 4 --height 4 --count 2 -o book.svg > /dev/full 2> message || status=$?
+[ "$status" = 1 ]
+
+"$PROGRAM" --help > help
+grep -q usage help
+grep -q -e '--turns N|A-B .*length' help
+grep -q -e '--count N .*booklet' help
 
 # The key doesn't replace a page that was printed into its file.
 small="--width 4 --height 4 --seed 1"
