@@ -55,11 +55,13 @@ None.
 - Two mazes have the same walls if their inner walls are the same, wherever their exits are.
 - A booklet's mazes have seeds of their own, of at most nine digits, which come from the booklet's.
   The cover's footer always has `--turns A-B`, even if that was left out.
-- A booklet's maze, and each sheet of its key, says which it is, as in "Maze 3 of 8". Each key begins
-  on a new sheet, laid out as it would be alone, and "Sheet 2 of 5" counts only its own sheets.
+- A booklet's maze, and each sheet of its key, says which it is to the left of the footer, as in
+  "Maze 3 of 8". Each key begins on a new sheet, laid out as it would be alone, and "Sheet 2 of 5"
+  counts only its own sheets. The booklet's own sheets aren't counted that way.
 - A booklet is listed only once everything is saved, and not if it or its keys went to standard
   output, by any name.
-- A booklet is saved as a page is, and its keys as a key is.
+- A booklet is saved as a page is, and its keys as a key is. Both print on A4 or US Letter as a long
+  key does, however many sheets they have.
 - The page is written before the key. If `--key` leads to the page's file by any name, the page
   stays and the key isn't saved. For a page that's printed, that file is standard output.
 - The exit code is 2 for that or for a wrong option, 1 if a page or the list can't be written, and

@@ -9,17 +9,38 @@ file, to print on A4 or US Letter.
 
     out/slime -o maze.svg -k key.svg
     out/slime --seed 7 --width 10 --height 8 --level hard > maze.svg
+    out/slime --turns 40 -o maze.svg
+    out/slime --count 8 --turns 10-45 -o book.svg -k keys.svg
 
 | Option | Meaning | Default |
 |-|-|-|
 | `--width`, `--height` | Squares across and down, from 4 to 10 | 7 |
 | `--level` | `easy`, `medium` or `hard`, which aim for an escape of 1, 2 or 4 times width + height turns | `medium` |
-| `--seed` | Which maze to make | random |
-| `-o`, `--out` | Where to save the page | standard output |
-| `-k`, `--key` | Where to save the key | no key |
+| `--turns N` | The exact length of the quickest escape, in place of a level | |
+| `--count N` | Makes a booklet of 2 to 20 mazes, in place of one | one maze |
+| `--turns A-B` | With `--count`, the first and last mazes' lengths | see below |
+| `--seed` | Which maze or booklet to make | random |
+| `-o`, `--out` | Where to save the page or booklet | standard output |
+| `-k`, `--key` | Where to save the key or keys | no key |
 
 The foot of each page has the command that makes its maze again, so you can add `-k` later. The
 largest maze takes about two seconds.
+
+A length runs from 8 to a limit, which is five quarters of the number of squares, rounded down, and
+at most 99. That's 20 at 4 by 4, and 61 at 7 by 7. `--level` can't be given with `--turns` or
+`--count`.
+
+## Booklets
+A booklet's mazes are of one size, and their lengths rise evenly from A to B: maze k of N takes
+A + (B − A) × (k − 1) / (N − 1) turns, rounded down. By default, A is width + height, and B is four
+times that, or the limit if that's less. Each maze needs a length of its own, so B − A has to be at
+least N − 1.
+
+The booklet is one file. Its cover lists the mazes, with boxes to tick, and has the command that
+makes the whole booklet again. Then each maze has a sheet with its number, and the command that
+makes that maze alone. `-k` saves all the keys in one other file, with the maze's number on each
+sheet. With `-o`, the program also lists the mazes, as in `Maze 3: 26 turns`, unless the booklet or
+its keys go to standard output. The largest booklet takes about four seconds on four cores.
 
 ## Printing
 Open the file in Chromium and print it on A4 or US Letter, in portrait, with the default margins and
@@ -30,6 +51,9 @@ A key's sheets, each 210 by 279 mm, lie one below another in its file, and Chrom
 its own piece of paper. Other programs may not divide it into sheets. To print from one of those,
 save the key as a PDF from Chromium first.
 
+A booklet and its keys print in the same way. The largest booklet's keys take about 100 sheets. A
+file of more than 30 sheets may look blank in a program that isn't a web browser.
+
 The page's squares depend on the maze's longer side. They're 22 mm across at 7, about 20 mm at 8,
 and 16 to 18 mm at 9 or 10, where buttons or small counters serve better than coins.
 
@@ -39,6 +63,10 @@ exit and the coins. After each, src/search.stet searches the positions of both c
 the rules in src/chase.stet. The designer favors mazes with long detours, several pockets and many
 false trails, and src/puzzle.stet decides whether one may be printed. Any change to the designer's
 edits or weights would give an old footer another maze, so the tests refuse it.
+
+For a chosen length, the designer keeps only mazes of just that length, and starts again if it finds
+none. src/booklet.stet picks a seed for each maze, and picks them all again if two mazes have the
+same walls.
 
 ## What's proved
 For every maze that's given to the pages:
@@ -56,30 +84,44 @@ For every maze that's given to the pages:
   it no step.
 - A replay of the key has the key's own turns, up to the step through the gap, and dividing them
   among the maps loses none.
+- If the designer is given a length, the key has exactly that many turns.
+
+For every booklet that's given to the pages:
+- It has as many mazes as its plan says, and each one's key has the turns that the formula gives.
+- Each maze's quickest escape is longer than the one before.
+- Any two mazes differ in at least one inner wall.
+- Each maze is the one that the designer makes alone, from the size, length and seed kept with it.
 
 The proofs stop where the drawing begins, and say nothing about the SVG or its English. The habit
 that they mean is `follows_habit` in src/chase.stet. They also don't say that a good maze is ever
-found or accepted.
+found or accepted, or that the options are read rightly.
 
 ## What's only tested
-- **The pages.** A separate model reads the two SVG files for 25 mazes. It follows the key by the
+- **The pages.** A separate model reads the two SVG files for 55 mazes. It follows the key by the
   maps' own labels, checks each line, route, number and tinted pocket, and searches for a quicker
   way out or one with no lure. It also checks that no map is cropped or overlaps another. The drawn
   walls are checked on random mazes too.
+- **A booklet's pages.** In three booklets, each maze's footer is run again. Its sheet and its key's
+  sheets have to match what that makes, in order and with the right number, and the model checks
+  those as above. The cover's words are read back, and its footer is run again too.
 - **That a key can be read, and that its sheets have each turn once.** A model measures all of the
   type in those keys, and in made-up ones of every size. It also checks that no text overlaps other
   text or reaches a sheet's edge, going by Helvetica's rough widths.
 - **That each sheet prints on its own piece** of A4 or US Letter, whole and at full size. If
-  Chromium and python3 are installed, one page and two keys are printed to PDF, and the size and place
-  of their text is read back. No test looks at the printed picture.
+  Chromium and python3 are installed, one page, two keys, and the largest booklet and its keys are
+  printed to PDF, and the size and place of their text is read back. No test looks at the printed
+  picture.
 - **The printed rules.** They have to match, word for word, the ones that the model was written
   from. That those words mean what the model and `follows_habit` do was checked by eye.
 - **That a footer gives the same maze again,** for 50 seeds at every level, width and height. They
   are in src/known_mazes.txt and test/known_seeds.sh. NOTES.md tells of the few seeds that changed.
+  That script also has seven mazes of chosen lengths, and two booklets.
 - That a good maze is accepted. The model gives the same verdict on 4,000 random ones.
 - That every square can be walked to.
-- That the designer finishes, and how near it comes to the level's length.
-- The command line, and that the page and the key never overwrite each other.
+- That the designer finishes, and how near it comes to the level's length. slow/every_length.sh
+  tries every allowed length at every size, for one seed, and isn't run with the other tests.
+- The command line, when a booklet is listed, and that the page and the key never overwrite each
+  other.
 
 ## What's checked at run time
 That the designer edits only inner walls, and puts the exit only in the outer wall. If it didn't,
