@@ -1,7 +1,12 @@
 # Notes
 
 ## Open questions about the spec
-None.
+- **May the slime prefer up and down, on a maze that's rotated by 90 or 270 degrees?** SPEC.md says
+  that it prefers sideways moves, and the ticket for `--rotate` doesn't mention its habit. But a
+  quarter turn makes sideways into up and down. With the usual habit, that sheet would be another
+  puzzle, often with no way out, which breaks rules 2, 3 and 15. So for now the habit turns with the
+  maze, and those sheets say "Up or down first". If it must always be sideways, only 0 and 180 can
+  be offered.
 
 ## Rules that must always hold
 1. The slime does just what the printed rule says, so I never have to choose for it.
@@ -26,6 +31,8 @@ None.
 13. The key numbered 3 solves the maze numbered 3, and every footer makes the same maze or booklet
     again.
 14. Whatever holds for one maze and its key holds for each one in a booklet.
+15. Whichever way round a maze is printed, it's the same puzzle, and takes the same number of turns.
+16. A rotated sheet's footer makes that maze or booklet again, the same way round.
 
 ## Other rules
 - The exit is a gap in the outer wall. Stepping through it takes a turn and ends the game, so the
@@ -58,6 +65,8 @@ None.
 - A booklet's maze, and each sheet of its key, says which it is to the left of the footer, as in
   "Maze 3 of 8". Each key begins on a new sheet, laid out as it would be alone, and "Sheet 2 of 5"
   counts only its own sheets. The booklet's own sheets aren't counted that way.
+- A rotated maze's key is laid out for the maze as it lies, so at 90 or 270 degrees it may take more
+  or fewer sheets. It has the same turns on each map.
 - A booklet is listed only once everything is saved, and not if it or its keys went to standard
   output, by any name.
 - A booklet is saved as a page is, and its keys as a key is. Both print on A4 or US Letter as a long
@@ -66,5 +75,6 @@ None.
   stays and the key isn't saved. For a page that's printed, that file is standard output.
 - The exit code is 2 for that or for a wrong option, 1 if a page or the list can't be written, and
   141 if the pipe that it's printed to has closed.
-- A wrong `--turns` or `--count` writes no file, and the message names the option and what's
-  allowed. Too few lengths for a booklet's mazes are refused even if they're the default ones.
+- A wrong `--turns`, `--count` or `--rotate` writes no file, and the message names the option and
+  what's allowed. Too few lengths for a booklet's mazes are refused even if they're the default
+  ones. `--rotate` takes its four values only as they're written, so `-90` and `090` are refused.
