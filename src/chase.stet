@@ -15,14 +15,14 @@ pub type Outcome = continues(Position) | escaped | caught | forbidden
 
 // The slime's habit, as the page words it, written without the code's helpers.
 pub spec fn follows_habit(maze: Maze, from: Square, reader: Square, to: Square) -> Bool {
-  if reader.column < from.column and not maze.has_wall(from, :left) {
-    to.column == from.column - 1 and to.row == from.row
-  } else if reader.column > from.column and not maze.has_wall(from, :right) {
-    to.column == from.column + 1 and to.row == from.row
-  } else if reader.row < from.row and not maze.has_wall(from, :up) {
-    to.column == from.column and to.row == from.row - 1
-  } else if reader.row > from.row and not maze.has_wall(from, :down) {
-    to.column == from.column and to.row == from.row + 1
+  goes_left = reader.column < from.column and not maze.has_wall(from, :left)
+  goes_right = reader.column > from.column and not maze.has_wall(from, :right)
+  goes_up = reader.row < from.row and not maze.has_wall(from, :up)
+  goes_down = reader.row > from.row and not maze.has_wall(from, :down)
+  if (goes_left or goes_right) and (maze.preferred is :sideways or not (goes_up or goes_down)) {
+    to.row == from.row and to.column == if goes_left { from.column - 1 } else { from.column + 1 }
+  } else if goes_up or goes_down {
+    to.column == from.column and to.row == if goes_up { from.row - 1 } else { from.row + 1 }
   } else {
     to == from
   }
@@ -42,17 +42,22 @@ pub fn slime_step(maze: Maze, slime: Square, reader: Square) -> Square {
   claim result == slime
     or (distance(slime, result) == 1 and distance(result, reader) < distance(slime, reader))
 
-  if slime.column != reader.column {
-    sideways: Direction = if reader.column < slime.column { :left } else { :right }
-    if maze.step(slime, sideways) is some(next) { return next }
+  match maze.preferred {
+    :sideways =>
+      step_sideways(maze, slime, reader) else step_up_or_down(maze, slime, reader) else slime
+    :up_or_down =>
+      step_up_or_down(maze, slime, reader) else step_sideways(maze, slime, reader) else slime
   }
+}
 
-  if slime.row != reader.row {
-    vertical: Direction = if reader.row < slime.row { :up } else { :down }
-    if maze.step(slime, vertical) is some(next) { return next }
-  }
+fn step_sideways(maze: Maze, slime: Square, reader: Square) -> Square? {
+  if slime.column == reader.column { return none }
+  maze.step(slime, if reader.column < slime.column { :left } else { :right })
+}
 
-  slime
+fn step_up_or_down(maze: Maze, slime: Square, reader: Square) -> Square? {
+  if slime.row == reader.row { return none }
+  maze.step(slime, if reader.row < slime.row { :up } else { :down })
 }
 
 // Returns where the slime is after the first of its two steps, and after the second.

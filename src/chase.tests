@@ -34,6 +34,18 @@ test "the slime goes up or down if it's in the reader's column, or a wall is bes
   expect steps_to("B4", "E1", "B3")
 }
 
+test "a slime that prefers up or down goes sideways only if it can't do that" {
+  (maze, _) = sketch(drawing, :up_or_down)
+  (slime, reader, expected) = each(
+    ("D1", "A2", "D2"),
+    ("D4", "A3", "D3"),
+    ("D1", "A1", "C1"),
+    ("B1", "E4", "C1"),
+    ("B2", "D3", "B2"),
+  )
+  expect slime_step(maze, square_at(slime), square_at(reader)) == square_at(expected)
+}
+
 test "the slime stops when walls block its approach, and never goes around" {
   expect steps_to("B2", "D3", "B2")
   expect steps_to("B4", "E4", "B4")

@@ -13,7 +13,8 @@ pub fn follow_key(page: Table, key: Str) -> Int {
   panels = sheets_in(key).flat_map(sheet => copy sheet.split_text("<svg x=").list()[2..])
   var now = copy page, turns = 0
   for at, panel in panels {
-    expect maps[at] == now
+    // Only the page gives the slime's habit.
+    expect Table { ..maps[at], is_up_or_down_first: page.is_up_or_down_first } == now
     names = names_on(panel, now)
     var marks = Marks { yours: Trail { route: [now.you] }, slimes: Trail { route: [now.slime] } }
     for line in lines_on(panel) {

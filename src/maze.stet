@@ -16,6 +16,8 @@ pub table Direction | dx: Int | dy: Int {
   down              | 0       | 1
 }
 
+pub type Axis = sideways | up_or_down
+
 // One of a square's four sides.
 pub data Edge { square: Square, side: Direction }
 
@@ -24,6 +26,7 @@ pub type Maze {
   pub readonly width: Side,
   pub readonly height: Side,
   pub readonly exit: Edge,
+  pub readonly preferred: Axis,  // The way that the slime tries first.
   inner_walls: [Bool; 2 * max_side * max_side] = [false; 2 * max_side * max_side],
 }
   claim is_on_border(@width, @height, @exit)
@@ -69,15 +72,16 @@ pub proof fn walls_have_two_sides(maze: Maze, a: Edge, b: Edge) {
 }
 
 // Returns a maze that has only its outer wall, with the exit to the left of the first square.
-pub fn Maze.new(width: Side, height: Side) -> Maze {
-  claim result.width == width and result.height == height
+pub fn Maze.new(width: Side, height: Side, preferred: Axis = :sideways) -> Maze {
+  claim result.width == width and result.height == height and result.preferred == preferred
   claim every edge: Edge {
     if result.contains(edge.square) and not is_on_border(width, height, edge) {
       not result.has_wall(edge.square, edge.side)
     }
   }
 
-  Maze { width, height, exit: Edge { square: Square { column: 0, row: 0 }, side: :left } }
+  exit = Edge { square: Square { column: 0, row: 0 }, side: :left }
+  Maze { width, height, exit, preferred }
 }
 
 pub fn Maze.squares(self) -> List<Square> {
@@ -163,6 +167,7 @@ pub fn Maze.is_connected(self) -> Bool {
 pub fn Maze.set_wall(edit self, edge: Edge, is_present: Bool) {
   require @contains(edge.square)
   claim @width == old @width and @height == old @height and @exit == old @exit
+  claim @preferred == old @preferred
 
   // This wall changes, on both of its sides, and no other does.
   claim every other: Edge {

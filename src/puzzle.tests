@@ -1,4 +1,5 @@
 import ./board
+import ./maze { Axis }
 import ./random_maze { random_maze }
 import ./sketch { hopeless, moves_of, one_lure, sketch }
 import ./tabletop { Table }
@@ -105,10 +106,12 @@ fn models_verdict(table: Table) -> Verdict {
 // The claims say that an accepted maze is good. This also shows that a good one is accepted.
 test "the tabletop model gives the same verdict on thousands of random mazes" {
   set_time_limit(120s)
+  preferred = each(Axis.all)
   var verdicts = List<Verdict>()
   for seed in 0..4000 {
-    (maze, start) = random_maze(4 + seed % 3, 4 + seed % 2, u64(seed))
-    drawn = tabletop.table_in("{board.draw(maze).text()}{board.coins(start).text()}")
+    (maze, start) = random_maze(4 + seed % 3, 4 + seed % 2, u64(seed), preferred)
+    picture = "{board.draw(maze).text()}{board.coins(start).text()}"
+    drawn = Table { ..tabletop.table_in(picture), is_up_or_down_first: preferred is :up_or_down }
     verdict = verdict_on(maze, start)
     expect (seed, verdict) == (seed, models_verdict(drawn))
     expect (seed, maze.is_connected()) == (seed, drawn.is_connected())

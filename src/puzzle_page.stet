@@ -3,7 +3,7 @@ import markup
 import ./board { center_of, square_size }
 import ./chase { Position, slime_step }
 import ./designer { Recipe }
-import ./maze { Direction, Edge, Maze, Square }
+import ./maze { Axis, Direction, Edge, Maze, Square }
 import ./paper { Frame, margin, paragraph }
 import ./puzzle { Puzzle }
 
@@ -20,23 +20,32 @@ const slimes_turn = "After each step or pause of yours, it takes two steps. For 
 // the three together. `walls` are those beside the slime in the rule's picture.
 data Rule { name: Text, words: Text, walls: List<Direction> }
 
-const habit: List<Rule> = [
-  Rule {
-    name: "Sideways first",
-    words: "If a step left or right\nbrings it nearer your\ncolumn, and no wall is\nin the way, it takes it.",
-    walls: [],
-  },
-  Rule {
-    name: "Up or down",
-    words: "If a step up or down\nbrings it nearer your\nrow, and no wall is\nin the way, it takes it.",
-    walls: [:right],
-  },
-  Rule {
-    name: "Stuck",
-    words: "Otherwise it stays put.\nIt never steps away\nfrom you, even to get\naround a wall.",
-    walls: [:right, :down],
-  },
-]
+const sideways_words =
+  "If a step left or right\nbrings it nearer your\ncolumn, and no wall is\nin the way, it takes it."
+
+const up_or_down_words =
+  "If a step up or down\nbrings it nearer your\nrow, and no wall is\nin the way, it takes it."
+
+const stuck = Rule {
+  name: "Stuck",
+  words: "Otherwise it stays put.\nIt never steps away\nfrom you, even to get\naround a wall.",
+  walls: [:right, :down],
+}
+
+fn habit(preferred: Axis) -> List<Rule> {
+  match preferred {
+    :sideways => [
+      Rule { name: "Sideways first", words: sideways_words, walls: [] },
+      Rule { name: "Up or down", words: up_or_down_words, walls: [:right] },
+      stuck,
+    ]
+    :up_or_down => [
+      Rule { name: "Up or down first", words: up_or_down_words, walls: [] },
+      Rule { name: "Sideways", words: sideways_words, walls: [:down] },
+      stuck,
+    ]
+  }
+}
 
 const maze_frame = Frame { x: margin, y: 285, width: paper.inner_width, height: 1800 }
 
@@ -45,14 +54,18 @@ pub fn draw(puzzle: Puzzle, recipe: Recipe) -> Text { paper.file(title, [sheet(p
 pub fn sheet(puzzle: Puzzle, recipe: Recipe) -> Html {
   drawing: Html =
     "{board.draw(puzzle.maze)}{board.exit_arrow(puzzle.maze.exit)}{board.coins(puzzle.start)}"
-  body: Html = "{paper.fit(drawing, board.bounds(puzzle.maze), maze_frame)}{rules(2130)}"
+  picture = paper.fit(drawing, board.bounds(puzzle.maze), maze_frame)
+  body: Html = "{picture}{rules(puzzle.maze.preferred, 2130)}"
   subtitle = "Put one coin on the smiling face, which is you, and one on the slime. Can you get out in {puzzle.key.size} turns?"
   paper.sheet(title, subtitle, body, recipe.command())
 }
 
-fn rules(top: Int) -> Html {
+fn rules(preferred: Axis, top: Int) -> Html {
   var cards: Html = ""
-  for at, rule in habit { cards.add(card(at + 1, rule, margin + 625 * at, top + 265)) }
+  for at, rule in habit(preferred) {
+    cards.add(card(at + 1, rule, preferred, margin + 625 * at, top + 265))
+  }
+
   """
     <text class="heading for-reader" x="{margin}" y="{top}">Your turn</text>
     {paragraph(margin, top + 50, your_turn)}
@@ -62,20 +75,20 @@ fn rules(top: Int) -> Html {
     """
 }
 
-fn card(number: Int, rule: Rule, x: Int, y: Int) -> Html {
+fn card(number: Int, rule: Rule, preferred: Axis, x: Int, y: Int) -> Html {
   corner = Frame { x: -6, y: -6, width: 2 * square_size + 12, height: 2 * square_size + 12 }
   """
-    {paper.fit(example(rule), corner, Frame { x, y, width: 210, height: 220 })}
+    {paper.fit(example(rule, preferred), corner, Frame { x, y, width: 210, height: 220 })}
     <text x="{x + 228}" y="{y + 30}" font-weight="bold">{number}. {rule.name}</text>
     {paragraph(x + 228, y + 76, rule.words)}
     """
 }
 
 // Draws four squares of a maze, with the step that the slime really takes there.
-fn example(rule: Rule) -> Html {
+fn example(rule: Rule, preferred: Axis) -> Html {
   slime = Square { column: 0, row: 0 }
   reader = Square { column: 1, row: 1 }
-  var maze = Maze(4, 4), drawing: Html = ""
+  var maze = Maze(4, 4, preferred), drawing: Html = ""
   for row in 0..2 {
     for column in 0..2 { drawing.add(board.floor(Square { column, row })) }
   }

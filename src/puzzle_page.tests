@@ -1,41 +1,53 @@
-import ./sketch { one_lure, sketch }
+import ./ruler
+import ./sketch { one_lure, one_lure_on_its_side, sketch }
 import ./tabletop { tables_on, words_on }
 
-fn page() -> Text {
-  (maze, start) = sketch(one_lure)
+fn page(preferred: Axis) -> Text {
+  drawing = if preferred is :sideways { one_lure } else { one_lure_on_its_side }
+  (maze, start) = sketch(drawing, preferred)
   draw(Puzzle(maze, start), Recipe { width: 4, height: 4, length: :level(:easy), seed: 9 })
 }
 
 test "the page prints the habit, the turns to aim for and the command that makes it again" {
-  for rule in habit {
-    expect rule.words.lines().all(line => page().contains(">{line}<"))
+  preferred = each(Axis.all)
+  for rule in habit(preferred) {
+    expect rule.words.lines().all(line => page(preferred).contains(">{line}<"))
   }
 
-  expect page().contains("it takes two steps")
-  expect page().contains("Can you get out in 6 turns?")
-  expect page().contains("slime --seed 9 --width 4 --height 4 --level easy")
+  expect page(preferred).contains("it takes two steps")
+  expect page(preferred).contains("Can you get out in 6 turns?")
+  expect page(preferred).contains("slime --seed 9 --width 4 --height 4 --level easy")
 }
 
 test "the rules' pictures show a step sideways, a step down and no step" {
-  expect example(habit[0]).text().contains("d='M98 50L158 50")
-  expect example(habit[1]).text().contains("d='M50 98L50 158")
-  expect not example(habit[2]).text().contains("arrow")
+  (preferred, sideways, down) = each((Axis.sideways, 0, 1), (Axis.up_or_down, 1, 0))
+  pictures = habit(preferred).map(rule => example(rule, preferred).into_text())
+  expect pictures[sideways].contains("d='M98 50L158 50")
+  expect pictures[down].contains("d='M50 98L50 158")
+  expect not pictures[2].contains("arrow")
 }
 
 test "the page says just what the tabletop model plays by, and nothing else" {
-  expect words_on(page())
+  preferred = each(Axis.all)
+  expect words_on(page(preferred))
     == [
       "Outwit the Slime",
       "Put one coin on the smiling face, which is you, and one on the slime.",
       "Can you get out in 6 turns?",
-      tabletop.rules.join(" "),
+      tabletop.rules(is_up_or_down_first: preferred is :up_or_down),
       "slime --seed 9 --width 4 --height 4 --level easy",
     ].join(" ")
 }
 
 test "the walls and coins in each rule's picture call for the step that it shows" {
-  pictures = tables_on(page(), min_squares: 4)[1..]
+  (preferred, first, second) =
+    each((Axis.sideways, (150, 50), (50, 150)), (Axis.up_or_down, (50, 150), (150, 50)))
+  pictures = tables_on(page(preferred), min_squares: 4)[1..]
   expect pictures.all(picture => picture.slime == (50, 50) and picture.you == (150, 150))
   expect pictures.map(picture => picture.chase(picture.slime, picture.you))
-    == [(150, 50), (50, 150), (50, 50)]
+    == [first, second, (50, 50)]
+}
+
+test "either habit can be read, and its words don't overlap" {
+  ruler.check_writing(ruler.writing_on(page(each(Axis.all))))
 }

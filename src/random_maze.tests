@@ -1,10 +1,15 @@
 // Makes any maze at all from a seed, including those that the designer would never choose.
 import random
 import ./chase { Position }
-import ./maze { Direction, Edge, Maze, Side }
+import ./maze { Axis, Direction, Edge, Maze, Side }
 
-pub fn random_maze(width: Side, height: Side, seed: u64) -> (Maze, Position) {
-  var rng = random.new(seed), maze = Maze(width, height)
+pub fn random_maze(
+  width: Side,
+  height: Side,
+  seed: u64,
+  preferred: Axis = :sideways,
+) -> (Maze, Position) {
+  var rng = random.new(seed), maze = Maze(width, height, preferred)
   edges = maze.squares().flat_map(square => Direction.all.map(side => Edge { square, side }))
   wall_percent = rng.between(10, 45)
   for edge in edges {

@@ -1,10 +1,10 @@
 // Lets tests draw a maze as text. R is the reader, S is the slime, and the gap is the exit.
 import ./chase { Move, Position }
-import ./maze { Direction, Edge, Maze, Square }
+import ./maze { Axis, Direction, Edge, Maze, Square }
 
-pub fn sketch(drawing: Str) -> (Maze, Position) {
+pub fn sketch(drawing: Str, preferred: Axis = :sideways) -> (Maze, Position) {
   lines = drawing.lines()
-  var maze = Maze(lines[0].size / 4, lines.size / 2)
+  var maze = Maze(lines[0].size / 4, lines.size / 2, preferred)
   for square in maze.squares() {
     for side in Direction.all {
       edge = Edge { square, side }
@@ -57,6 +57,19 @@ pub const one_lure = """
   +   +   +   +   +
   |               |
   +---+---+---+---+
+  """
+
+// The same maze, a quarter turn clockwise. Its slime has to prefer going up or down.
+pub const one_lure_on_its_side = """
+  +---+---+---+---+
+  |               |
+  +   +   +   +   +
+  |     S |   | R |
+  +   +   +---+   +
+  |               |
+  +   +   +   +   +
+  |               |
+  +---+---+   +---+
   """
 
 pub const hopeless = """

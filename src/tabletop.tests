@@ -3,28 +3,43 @@
 
 pub type Spot = (Int, Int)
 
-pub data Table { size: (Int, Int), wall_middles: Set<Spot>, you: Spot, slime: Spot }
+pub data Table {
+  size: (Int, Int),
+  wall_middles: Set<Spot>,
+  you: Spot,
+  slime: Spot,
+  is_up_or_down_first: Bool = false,  // This comes from the rules on its sheet.
+}
 
 // The state of a game that's still going on.
 data Coins { you: Spot, slime: Spot, has_slime_moved: Bool = false }
 
 // The rules that this model plays by, word for word. `go`, `chase` and `can_win` are written from
 // them, so if the page's words change, read those three again before changing these to match.
-pub const rules: List<Text> = [
-  "Your turn",
-  "Step one square left, right, up or down, or pause where you are. Nobody can cross a wall.",
-  "You lose if you ever share a square with the slime.",
-  "You win as soon as you step out through the gap.",
-  "The slime’s habit",
-  "After each step or pause of yours, it takes two steps.",
-  "For each of them, it follows the first rule that fits.",
-  "1. Sideways first",
-  "If a step left or right brings it nearer your column, and no wall is in the way, it takes it.",
-  "2. Up or down",
-  "If a step up or down brings it nearer your row, and no wall is in the way, it takes it.",
-  "3. Stuck",
-  "Otherwise it stays put. It never steps away from you, even to get around a wall.",
-]
+pub fn rules(is_up_or_down_first: Bool) -> Text {
+  sideways =
+    "If a step left or right brings it nearer your column, and no wall is in the way, it takes it."
+  up_or_down =
+    "If a step up or down brings it nearer your row, and no wall is in the way, it takes it."
+  first_two = if is_up_or_down_first {
+    "1. Up or down first {up_or_down} 2. Sideways {sideways}"
+  } else {
+    "1. Sideways first {sideways} 2. Up or down {up_or_down}"
+  }
+
+  [
+    "Your turn",
+    "Step one square left, right, up or down, or pause where you are. Nobody can cross a wall.",
+    "You lose if you ever share a square with the slime.",
+    "You win as soon as you step out through the gap.",
+    "The slime’s habit",
+    "After each step or pause of yours, it takes two steps.",
+    "For each of them, it follows the first rule that fits.",
+    first_two,
+    "3. Stuck",
+    "Otherwise it stays put. It never steps away from you, even to get around a wall.",
+  ].join(" ")
+}
 
 pub const moves = [("left", -1, 0), ("right", 1, 0), ("up", 0, -1), ("down", 0, 1), ("pause", 0, 0)]
 
@@ -57,8 +72,17 @@ pub fn sheets_in(file: Str) -> List<Str> { copy file.split_text("<rect width=").
 
 // Returns each picture of a maze on a page, in order. One of the rules' pictures has four squares.
 pub fn tables_on(page: Str, min_squares: Int = 16) -> List<Table> {
-  pictures = page.split_text("<svg x=").list()
-  pictures.filter(picture => picture.count("class='floor") >= min_squares).map(table_in)
+  var tables = List<Table>()
+  for sheet in sheets_in(page) {
+    is_up_or_down_first = words_on(sheet).contains(rules(is_up_or_down_first: true))
+    for picture in sheet.split_text("<svg x=") {
+      if picture.count("class='floor") >= min_squares {
+        tables.push(Table { ..table_in(picture), is_up_or_down_first })
+      }
+    }
+  }
+
+  tables
 }
 
 pub fn table_in(picture: Str) -> Table {
@@ -145,15 +169,12 @@ pub fn Table.is_connected(self) -> Bool {
 }
 
 pub fn Table.chase(self, slime: Spot, you: Spot) -> Spot {
-  for (_, dx, dy) in moves {
-    if @go(slime, dx, dy) is some(to) and (to.0 - you.0).abs() < (slime.0 - you.0).abs() {
-      return to
-    }
-  }
-
-  for (_, dx, dy) in moves {
-    if @go(slime, dx, dy) is some(to) and (to.1 - you.1).abs() < (slime.1 - you.1).abs() {
-      return to
+  for is_up_or_down in [@is_up_or_down_first, not @is_up_or_down_first] {
+    for (_, dx, dy) in moves {
+      to = @go(slime, dx, dy) else continue
+      is_nearer_column = (to.0 - you.0).abs() < (slime.0 - you.0).abs()
+      is_nearer_row = (to.1 - you.1).abs() < (slime.1 - you.1).abs()
+      if (if is_up_or_down { is_nearer_row } else { is_nearer_column }) { return to }
     }
   }
 
