@@ -3,6 +3,7 @@
 import ./chase { Move, Position, escapes }
 import ./lure { lures_slime, needs_lure }
 import ./maze { Maze }
+import ./rotation { Rotation }
 import ./search { quickest_escape }
 
 pub type Puzzle {
@@ -47,4 +48,13 @@ pub fn Puzzle.new(maze: Maze, start: Position) -> Puzzle {
   if not needs_lure(maze, start) { fail Rejection.needs_no_lure }
 
   Puzzle { maze, start, key: key.moves }
+}
+
+// The key is rotated too. A new search might find another escape of the same length.
+pub fn Puzzle.rotated(self, rotation: Rotation) -> Puzzle {
+  Puzzle {
+    maze: rotation.maze(@maze),
+    start: rotation.position(@maze, @start),
+    key: @key.map(move => rotation.move(move)),
+  }
 }

@@ -13,6 +13,18 @@ test "a maze that needs a lure is accepted, with its key" {
   expect judge(one_lure).key == moves_of("left right right right down right")
 }
 
+test "a rotated puzzle has the same escape, in the directions of the rotated sheet" {
+  (rotation, key) = each(
+    (Rotation.upright, "left right right right down right"),
+    (Rotation.quarter, "up down down down left down"),
+    (Rotation.half, "right left left left up left"),
+    (Rotation.three_quarters, "down up up up right up"),
+  )
+  rotated = judge(one_lure).rotated(rotation)
+  expect rotated.key == moves_of(key)
+  expect Puzzle(rotated.maze, rotated.start).key.size == 6
+}
+
 test "a maze with no escape is rejected" { expect judge(hopeless) fails :no_escape }
 
 // Going left and then up is caught, but going up and then left isn't.

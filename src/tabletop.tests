@@ -135,6 +135,21 @@ fn Table.mark(self, place: (Int, Int)) -> Text {
   }
 }
 
+// Turns the whole sheet clockwise, and describes it as it then lies.
+pub fn Table.turned(self, degrees: Int) -> Table {
+  if degrees == 0 { return self }
+  Table {
+    size: (@size.1, @size.0),
+    wall_middles: Set.of(@wall_middles.keys().map(middle => @after_quarter_turn(middle))),
+    you: @after_quarter_turn(@you),
+    slime: @after_quarter_turn(@slime),
+    is_up_or_down_first: not @is_up_or_down_first,
+  }.turned(degrees - 90)
+}
+
+// What was at the top is now on the right, and what was on the left is now at the top.
+fn Table.after_quarter_turn(self, spot: Spot) -> Spot { (@size.1 - spot.1, spot.0) }
+
 pub fn Table.inner_walls(self) -> Set<Spot> {
   Set.of(@wall_middles.keys().filter(middle => not @is_outside(middle)))
 }
