@@ -5,14 +5,22 @@ import random { Rng }
 import ./designer { Recipe, max_turns, min_turns, short_seed_count }
 import ./maze { Side, walls_differ }
 import ./puzzle { Puzzle }
+import ./rotation { Rotation }
 
 pub const min_count = 2
 pub const max_count = 20
 pub type Count = Int where min_count <= it <= max_count
 
 // All that decides which booklet is made. `first` and `last` are those mazes' turns.
-pub data Plan { width: Side, height: Side, count: Count, first: Int, last: Int, seed: u64 }
-  where min_turns <= first <= last <= max_turns(width, height), last - first >= count - 1
+pub data Plan {
+  width: Side,
+  height: Side,
+  count: Count,
+  first: Int,
+  last: Int,
+  seed: u64,
+  rotation: Rotation = :upright,
+} where min_turns <= first <= last <= max_turns(width, height), last - first >= count - 1
 
 // One of the mazes, and the recipe that makes it alone.
 pub data Entry { recipe: Recipe, puzzle: Puzzle }
@@ -33,7 +41,7 @@ pub type Booklet { pub readonly plan: Plan, pub readonly entries: List<Entry> }
 // Returns the command that makes this booklet.
 pub fn Plan.command(self) -> Text {
   lengths = "--count {@count} --turns {@first}-{@last}"
-  "slime --seed {@seed} --width {@width} --height {@height} {lengths}"
+  "slime --seed {@seed} --width {@width} --height {@height} {lengths}{@rotation.option()}"
 }
 
 pub fn design(plan: Plan) -> Booklet {
@@ -57,7 +65,8 @@ fn draw_entries(plan: Plan, edit rng: Rng) -> List<Entry> {
 // `at` counts the mazes from 0.
 fn entry_for(plan: Plan, at: Int, seed: u64) -> Entry {
   turns = plan.first + (plan.last - plan.first) * at / (plan.count - 1)
-  recipe = Recipe { width: plan.width, height: plan.height, length: :turns(turns), seed }
+  Plan { width, height, rotation, .. } = plan
+  recipe = Recipe { width, height, length: :turns(turns), seed, rotation }
   Entry { recipe, puzzle: designer.design(recipe) }
 }
 

@@ -14,6 +14,8 @@ test "each maze can be made alone, and a plan always gives the same booklet" {
 test "a plan's command gives all of it" {
   expect Plan { ..small, height: 5 }.command()
     == "slime --seed 1 --width 4 --height 5 --count 4 --turns 8-19"
+  expect Plan { ..small, height: 5, rotation: :quarter }.command()
+    == "slime --seed 1 --width 4 --height 5 --count 4 --turns 8-19 --rotate 90"
 }
 
 test "the mazes are drawn again if two have the same walls" {
@@ -22,4 +24,11 @@ test "the mazes are drawn again if two have the same walls" {
   var rng = random.new(plan.seed)
   expect repeats_walls(draw_entries(plan, edit rng))
   expect not repeats_walls(design(plan).entries)
+}
+
+test "a rotated booklet has the same mazes, even if they had to be drawn again" {
+  set_time_limit(120s)
+  plan = Plan { ..small, count: 13, last: 20, seed: 9 }
+  expect design(Plan { ..plan, rotation: :quarter }).entries.map(entry => entry.puzzle)
+    == design(plan).entries.map(entry => entry.puzzle.rotated(:quarter))
 }

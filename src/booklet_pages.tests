@@ -27,6 +27,7 @@ test "the longest cover fits its sheet" {
     first: 8,
     last: 31,
     seed: u64.max_value(),
+    rotation: :three_quarters,
   })
 
   pages = made.entries.map(entry => puzzle_page.draw(entry.puzzle, entry.recipe))

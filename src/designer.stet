@@ -6,6 +6,7 @@ import ./chase { Position }
 import ./maze { Direction, Edge, Maze, Side, Square }
 import ./puzzle { Puzzle }
 import ./replay { Turn, replay }
+import ./rotation { Rotation }
 import ./search { quickest_escape }
 
 pub table Level | turns_per_square: Int {
@@ -25,9 +26,14 @@ pub const short_seed_count = 1_000_000_000
 // A level is only an aim, but a number of turns has to be met exactly.
 pub type Length = level(Level) | turns(Int)
 
-// All that decides which maze is made.
-pub data Recipe { width: Side, height: Side, length: Length, seed: u64 }
-  where if length is :turns(turns) { min_turns <= turns <= max_turns(width, height) }
+// All that decides which maze is made, and which way round. The size is before it's rotated.
+pub data Recipe {
+  width: Side,
+  height: Side,
+  length: Length,
+  seed: u64,
+  rotation: Rotation = :upright,
+} where if length is :turns(turns) { min_turns <= turns <= max_turns(width, height) }
 
 // How long the designer would like the key to be.
 pub fn Recipe.wanted_turns(self) -> Int {
@@ -48,7 +54,7 @@ pub fn Recipe.command(self) -> Text {
     :turns(turns) => "--turns {turns}"
   }
 
-  "slime --seed {@seed} --width {@width} --height {@height} {length}"
+  "slime --seed {@seed} --width {@width} --height {@height} {length}{@rotation.option()}"
 }
 
 // A maze in the making. It has an escape, but may not need a lure yet.
@@ -63,6 +69,10 @@ const first_tolerance = 60
 pub fn design(recipe: Recipe) -> Puzzle {
   claim if recipe.length is :turns(turns) { result.key.size == turns }
 
+  design_upright(Recipe { ..recipe, rotation: :upright }).rotated(recipe.rotation)
+}
+
+fn design_upright(recipe: Recipe) -> Puzzle {
   var rng = random.new(recipe.seed)
   loop {
     if anneal(recipe, edit rng) is some(puzzle) { return puzzle }

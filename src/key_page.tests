@@ -2,6 +2,7 @@ import ./chase { Position }
 import ./layout
 import ./maze { Side }
 import ./random_maze { random_maze }
+import ./rotation { Rotation }
 import ./ruler
 import ./sketch { one_lure, sketch }
 import ./tabletop { words_on }
@@ -58,10 +59,10 @@ fn made_up_stages(maze: Maze, sizes: [StageSize]) -> List<List<Turn>> {
   sizes.map(size => copy turns[..size])
 }
 
-fn check_made_up_key(width: Side, height: Side, sizes: [StageSize], seed: u64) {
-  (maze, _) = random_maze(width, height, seed)
+fn check_made_up_key(width: Side, height: Side, sizes: [StageSize], seed: u64, rotation: Rotation) {
+  maze = rotation.maze(random_maze(width, height, seed).0)
   all_stages = made_up_stages(maze, sizes)
-  recipe = Recipe { width, height, length: :level(:medium), seed }
+  recipe = Recipe { width, height, length: :level(:medium), seed, rotation }
   key = paper.file(title, draw_stages(maze, all_stages, recipe))
   layout.check_key(key)
   ruler.check_readable(key)
@@ -85,13 +86,14 @@ test "any key can be read on paper, and has each turn once" (
   first: StageSize,
   rest: List<StageSize>,
   seed: u64,
+  rotation: Rotation,
 ) {
   set_time_limit(120s)
-  check_made_up_key(width, height, [first] + rest, seed)
+  check_made_up_key(width, height, [first] + rest, seed, rotation)
 }
 
 test "so can the keys with the tallest panels and the longest footer, at every size" {
   set_time_limit(120s)
   sizes = List.filled(each(1..=9), StageSize(7))
-  check_made_up_key(each(4..=10), each(4..=10), sizes, u64.max_value())
+  check_made_up_key(each(4..=10), each(4..=10), sizes, u64.max_value(), :three_quarters)
 }

@@ -9,6 +9,11 @@ pub table Rotation | degrees: Int | is_on_side: Bool {
   three_quarters   | 270          | true
 }
 
+// Returns what a footer ends with.
+pub fn Rotation.option(self) -> Text {
+  if self is :upright { "" } else { " --rotate {@degrees}" }
+}
+
 pub fn Rotation.direction(self, direction: Direction) -> Direction {
   match self {
     :upright => direction
