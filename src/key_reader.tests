@@ -10,9 +10,8 @@ data Marks { yours: Trail = Trail {}, slimes: Trail = Trail {}, tinted: Set<Spot
 // Follows the key on the page's maze, checking each map and line, and returns the number of turns.
 pub fn follow_key(page: Table, key: Str) -> Int {
   maps = tables_on(key)
-  panels = sheets_in(key).flat_map(sheet => copy sheet.split_text("<svg x=").list()[2..])
   var now = copy page, turns = 0
-  for at, panel in panels {
+  for at, panel in panels_in(key) {
     // Only the page gives the slime's habit.
     expect Table { ..maps[at], is_up_or_down_first: page.is_up_or_down_first } == now
     names = names_on(panel, now)
@@ -31,6 +30,13 @@ pub fn follow_key(page: Table, key: Str) -> Int {
   expect now.is_outside(now.you)
   turns
 }
+
+fn panels_in(key: Str) -> List<Str> {
+  sheets_in(key).flat_map(sheet => copy sheet.split_text("<svg x=").list()[2..])
+}
+
+// Returns all of a key's lines of turns, in order.
+pub fn lines_in(key: Str) -> List<List<Text>> { panels_in(key).flat_map(panel => lines_on(panel)) }
 
 // Plays the turn that a line gives, and adds what its map should show of it to `marks`.
 fn follow_line(

@@ -16,7 +16,10 @@ data Options {
   // the escape's exact length N, from 8 to 5/4 of the squares and at most 99; with --count, the
   // first and last mazes' lengths A-B, by default width + height and up to 4 times that
   turns: Text?,
-  count: Text?,    // make a booklet of 2 to 20 mazes that get harder, and list it if it's saved
+  count: Text?,  // make a booklet of 2 to 20 mazes that get harder, and list it if it's saved
+  // turn the maze clockwise by 0, 90, 180 or 270 degrees, after --width and --height give its size;
+  // it's the same puzzle, so at 90 and 270 the slime goes up or down first (0 by default)
+  rotate: Text?,
   seed: u64?,      // which maze to make; a random one if it's left out
   out: cli.File?,  // save the page here instead of printing it
   key: cli.File?,  // also save the key, which shows the quickest escape
@@ -26,6 +29,7 @@ Options is cli.Cli {
   level as "--level",
   turns as "--turns N|A-B",
   count as "--count N",
+  rotate as "--rotate D",
   out as "-o --out FILE",
   key as "-k --key FILE"
 }
@@ -39,6 +43,7 @@ fn run(options: Options) {
     level: options.level,
     turns: options.turns,
     count: options.count,
+    rotate: options.rotate,
     seed: options.seed else u64(Random.below(designer.short_seed_count)),
   }
 

@@ -2,16 +2,26 @@
 import ./booklet { Count, Plan, max_count, min_count }
 import ./designer { Length, Level, Recipe, max_turns, min_turns }
 import ./maze { Side }
+import ./rotation { Rotation }
 
-// `turns` and `count` are as they were typed, so that any mistake in them can be answered with
-// what's allowed.
-pub data Wishes { width: Side, height: Side, level: Level?, turns: Text?, count: Text?, seed: u64 }
+// `turns`, `count` and `rotate` are as they were typed, so that any mistake in them can be answered
+// with what's allowed.
+pub data Wishes {
+  width: Side,
+  height: Side,
+  level: Level?,
+  turns: Text?,
+  count: Text?,
+  rotate: Text?,
+  seed: u64,
+}
 
 pub type Request = maze(Recipe) | booklet(Plan)
 
 pub type Refusal =
   | level_with_lengths
   | bad_count
+  | bad_rotation
   | bad_turns(limit: Int)
   | bad_range(limit: Int)
   | too_few_lengths(count: Count, first: Int, last: Int)
@@ -21,6 +31,7 @@ pub fn Refusal.message(self) -> LogLine {
     :level_with_lengths =>
       "--level can't be given with --turns or --count: it's only for one maze with no exact length"
     :bad_count => "--count must be a number from {min_count} to {max_count}"
+    :bad_rotation => "--rotate must be 0, 90, 180 or 270"
     :bad_turns(limit) =>
       "--turns must be one number from {min_turns} to {limit} at this size, or A-B with --count"
     :bad_range(limit) =>
@@ -35,13 +46,19 @@ pub fn read(wishes: Wishes) -> Request {
   }
 
   Wishes { width, height, seed, .. } = wishes
-  count_text =
-    wishes.count else return :maze(Recipe { width, height, length: length_for(wishes), seed })
+  rotation = rotation_for(wishes)
+  count_text = wishes.count
+    else return :maze(Recipe { width, height, length: length_for(wishes), seed, rotation })
 
   count = count_in(count_text) else fail Refusal.bad_count
   (first, last) = range_for(wishes)
   if last - first < count - 1 { fail Refusal.too_few_lengths(count, first, last) }
-  :booklet(Plan { width, height, count, first, last, seed })
+  :booklet(Plan { width, height, count, first, last, seed, rotation })
+}
+
+fn rotation_for(wishes: Wishes) -> Rotation {
+  text = wishes.rotate else return :upright
+  Rotation.all.first_where(rotation => text == "{rotation.degrees}") else fail Refusal.bad_rotation
 }
 
 fn length_for(wishes: Wishes) -> Length {

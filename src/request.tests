@@ -1,4 +1,12 @@
-const plain = Wishes { width: 6, height: 5, level: none, turns: none, count: none, seed: 4 }
+const plain = Wishes {
+  width: 6,
+  height: 5,
+  level: none,
+  turns: none,
+  count: none,
+  rotate: none,
+  seed: 4,
+}
 
 fn maze_of(length: Length) -> Request { :maze(Recipe { width: 6, height: 5, length, seed: 4 }) }
 
@@ -60,4 +68,23 @@ test "the default lengths can be too few as well" {
     8,
     20,
   )
+}
+
+test "a maze or a booklet can be rotated four ways, and keeps the size that was asked for" {
+  (rotate, rotation) = each(
+    ("0", Rotation.upright),
+    ("90", Rotation.quarter),
+    ("180", Rotation.half),
+    ("270", Rotation.three_quarters),
+  )
+  expect read(Wishes { ..plain, rotate })
+    == :maze(Recipe { width: 6, height: 5, length: :level(:medium), seed: 4, rotation })
+  expect read(Wishes { ..plain, rotate, count: "2" })
+    == :booklet(Plan { width: 6, height: 5, count: 2, first: 11, last: 37, seed: 4, rotation })
+}
+
+test "no other rotation is allowed" {
+  rotate = each("45", "360", "450", "-90", "-0", "090", "90.0", " 90", "", "left", "quarter")
+  expect read(Wishes { ..plain, rotate }) fails :bad_rotation
+  expect read(Wishes { ..plain, rotate, count: "2" }) fails :bad_rotation
 }

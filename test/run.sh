@@ -14,6 +14,11 @@ for maze in $(seq 20); do echo "Maze $maze: $((79 + maze)) turns"; done | cmp - 
 grep -q ">slime $booklet<" book.svg
 grep -q '>Maze 20 of 20<' keys.svg
 
+"$PROGRAM" $booklet --rotate 270 -o book.svg -k keys.svg | cmp - list
+[ "$(grep -c '>slime .* --rotate 270<' book.svg)" = 21 ]
+[ "$(grep -c '>1. Up or down first<' book.svg)" = 20 ]
+grep -q '>Maze 20 of 20<' keys.svg
+
 # A list that's lost is a failure.
 status=0
 "$PROGRAM" --width 4 --height 4 --count 2 -o book.svg > /dev/full 2> message || status=$?
@@ -23,6 +28,7 @@ status=0
 grep -q usage help
 grep -q -e '--turns N|A-B .*length' help
 grep -q -e '--count N .*booklet' help
+grep -q -e '--rotate D .*clockwise by 0, 90, 180 or 270' help
 
 # The key doesn't replace a page that was printed into its file.
 small="--width 4 --height 4 --seed 1"
