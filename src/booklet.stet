@@ -27,6 +27,7 @@ pub data Entry { recipe: Recipe, puzzle: Puzzle }
 
 pub type Booklet { pub readonly plan: Plan, pub readonly entries: List<Entry> }
   claim @entries.size == @plan.count
+  claim every entry in @entries { entry.recipe.rotation == @plan.rotation }
   claim every entry in @entries { entry.puzzle == designer.design(entry.recipe) }
   claim every at, entry in @entries {
     entry.puzzle.key.size == @plan.first + (@plan.last - @plan.first) * at / (@plan.count - 1)

@@ -4,7 +4,7 @@
 import random { Rng }
 import ./chase { Position }
 import ./maze { Direction, Edge, Maze, Side, Square }
-import ./puzzle { Puzzle }
+import ./puzzle { Puzzle, is_rotation_of }
 import ./replay { Turn, replay }
 import ./rotation { Rotation }
 import ./search { quickest_escape }
@@ -69,8 +69,13 @@ const first_tolerance = 60
 pub fn design(recipe: Recipe) -> Puzzle {
   claim if recipe.length is :turns(turns) { result.key.size == turns }
 
-  design_upright(Recipe { ..recipe, rotation: :upright }).rotated(recipe.rotation)
+  // All four ways round come from one puzzle, so a rotation has no say in which maze is made.
+  claim is_rotation_of(result, design_upright(recipe.upright()), recipe.rotation)
+
+  design_upright(recipe.upright()).rotated(recipe.rotation)
 }
+
+fn Recipe.upright(self) -> Recipe { Recipe { ..self, rotation: :upright } }
 
 fn design_upright(recipe: Recipe) -> Puzzle {
   var rng = random.new(recipe.seed)

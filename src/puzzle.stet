@@ -1,10 +1,12 @@
 // Decides whether a maze is worth printing. The pages take only a Puzzle, so whatever the designer
 // does, they can't show a maze that breaks these rules.
-import ./chase { Move, Position, escapes }
+import ./chase { Move, Position, escapes, play }
 import ./lure { lures_slime, needs_lure }
 import ./maze { Maze }
-import ./rotation { Rotation }
+import ./rotation { Rotation, are_rotated, coins_land_on, ends_alike, is_rotated, plays_alike }
 import ./search { quickest_escape }
+
+part proofs/puzzle
 
 pub type Puzzle {
   pub readonly maze: Maze,
@@ -50,11 +52,43 @@ pub fn Puzzle.new(maze: Maze, start: Position) -> Puzzle {
   Puzzle { maze, start, key: key.moves }
 }
 
+// Whether one puzzle is the other rotated: its maze, its coins and each move of its key.
+pub spec fn is_rotation_of(rotated: Puzzle, puzzle: Puzzle, rotation: Rotation) -> Bool {
+  is_rotated(rotation, puzzle.maze, rotated.maze)
+    and coins_land_on(rotation, puzzle.maze, puzzle.start, rotated.start)
+    and are_rotated(rotation, puzzle.key, rotated.key)
+}
+
 // The key is rotated too. A new search might find another escape of the same length.
 pub fn Puzzle.rotated(self, rotation: Rotation) -> Puzzle {
-  Puzzle {
-    maze: rotation.maze(@maze),
-    start: rotation.position(@maze, @start),
-    key: @key.map(move => rotation.move(move)),
+  claim is_rotation_of(result, self, rotation)
+
+  maze = rotation.maze(@maze)
+  start = rotation.position(@maze, @start)
+  key = @key.map(move => rotation.move(move))
+  proof plays_alike(rotation, @maze, maze, @start, start, @key, key)
+  prove every moves: List<Move> { keeps_rules(maze, start, key.size, moves) } by {
+    rules_carry_over(self, rotation, maze, start, moves)
   }
+
+  Puzzle { maze, start, key }
+}
+
+// However a child plays, the same moves on a neighbor's rotated sheet would go the same way.
+pub proof fn is_same_game(
+  puzzle: Puzzle,
+  rotated: Puzzle,
+  rotation: Rotation,
+  moves: [Move],
+  turned: [Move],
+) {
+  require is_rotation_of(rotated, puzzle, rotation) and are_rotated(rotation, moves, turned)
+  claim ends_alike(
+    rotation,
+    puzzle.maze,
+    play(:real, puzzle.maze, puzzle.start, moves),
+    play(:real, rotated.maze, rotated.start, turned),
+  )
+
+  plays_alike(rotation, puzzle.maze, rotated.maze, puzzle.start, rotated.start, moves, turned)
 }
