@@ -126,6 +126,7 @@ pub fn Rotation.maze(self, maze: Maze) -> Maze {
     invariant is_copied_before(self, maze, rotated, row, 0)
 
     for column in 0..maze.width {
+      // A wall is copied from both of its sides, and the second copy doesn't undo the first.
       invariant is_copied_before(self, maze, rotated, row, column)
 
       for side in Direction.all {

@@ -56,6 +56,8 @@ proof fn turn_goes_alike(
 
   :continues(moved) = move_reader(maze, from, move) else return
   :continues(moved_too) = move_reader(rotated, to, rotation.move(move)) else return
+
+  // The slime's first steps match, and so its second ones begin on matching squares.
   slime_steps_alike(rotation, maze, rotated, moved, moved_too)
   midway = Position { ..moved, slime: slime_step(maze, moved.slime, moved.reader) }
   midway_too = Position {
