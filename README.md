@@ -10,6 +10,7 @@ file, to print on A4 or US Letter.
     out/slime -o maze.svg -k key.svg
     out/slime --seed 7 --width 10 --height 8 --level hard > maze.svg
     out/slime --turns 40 -o maze.svg
+    out/slime --seed 7 --rotate 90 -o maze.svg -k key.svg
     out/slime --count 8 --turns 10-45 -o book.svg -k keys.svg
 
 | Option | Meaning | Default |
@@ -19,6 +20,7 @@ file, to print on A4 or US Letter.
 | `--turns N` | The exact length of the quickest escape, in place of a level | |
 | `--count N` | Makes a booklet of 2 to 20 mazes, in place of one | one maze |
 | `--turns A-B` | With `--count`, the first and last mazes' lengths | see below |
+| `--rotate D` | Rotates the maze clockwise by 0, 90, 180 or 270 degrees | 0 |
 | `--seed` | Which maze or booklet to make | random |
 | `-o`, `--out` | Where to save the page or booklet | standard output |
 | `-k`, `--key` | Where to save the key or keys | no key |
@@ -41,6 +43,20 @@ makes the whole booklet again. Then each maze has a sheet with its number, and t
 makes that maze alone. `-k` saves all the keys in one other file, with the maze's number on each
 sheet. With `-o`, the program also lists the mazes, as in `Maze 3: 26 turns`, unless the booklet or
 its keys go to standard output. The largest booklet takes about four seconds on four cores.
+
+## One puzzle, four ways round
+So that neighbors can't copy each other's moves, print one maze with `--rotate 0`, `90`, `180` and
+`270`. Give all four the same `--seed` and other options. They're the same puzzle, and take the same
+number of turns. The walls, the exit and the coins' squares rotate, and the words and faces stay
+upright. `--width` and `--height` give the size before it's rotated.
+
+**At 90 and 270, the slime goes up or down first,** and sideways only if it can't. Its habit has to
+turn with the maze, or the puzzle would change. Each sheet prints its own habit, so have the
+children play by the rules on their own sheets.
+
+Each way round has its own key. It shows the same escape, with the directions and squares of the
+rotated sheet, where A1 is still at the top left. In a booklet, every maze is rotated. Unless D is
+0, every footer ends with `--rotate D`.
 
 ## Printing
 Open the file in Chromium and print it on A4 or US Letter, in portrait, with the default margins and
@@ -66,10 +82,10 @@ edits or weights would give an old footer another maze, so the tests refuse it.
 
 For a chosen length, the designer keeps only mazes of just that length, and starts again if it finds
 none. src/booklet.stet picks a seed for each maze, and picks them all again if two mazes have the
-same walls.
+same walls. src/rotation.stet rotates a puzzle once it has been designed.
 
 ## What's proved
-For every maze that's given to the pages:
+For every maze that's given to the pages, whichever way round:
 - The outer wall is whole but for one gap. A wall blocks both ways, and adding or removing one
   changes no other.
 - The coins start on different squares inside the maze.
@@ -85,12 +101,17 @@ For every maze that's given to the pages:
 - A replay of the key has the key's own turns, up to the step through the gap, and dividing them
   among the maps loses none.
 - If the designer is given a length, the key has exactly that many turns.
+- The four ways round are rotations of one puzzle. Its walls, exit, coins and slime's habit rotate
+  together, and so does each move of its key, so the key has the same number of turns.
+- Any game, with its moves rotated, goes the same way in the rotated maze: the coins stand on
+  matching squares after every turn, and it's won or lost at the same turn.
 
 For every booklet that's given to the pages:
 - It has as many mazes as its plan says, and each one's key has the turns that the formula gives.
 - Each maze's quickest escape is longer than the one before.
 - Any two mazes differ in at least one inner wall.
-- Each maze is the one that the designer makes alone, from the size, length and seed kept with it.
+- Each maze is the one that the designer makes alone, from the size, length, seed and rotation
+  kept with it. That rotation is the booklet's.
 
 The proofs stop where the drawing begins, and say nothing about the SVG or its English. The habit
 that they mean is `follows_habit` in src/chase.stet. They also don't say that a good maze is ever
@@ -104,6 +125,10 @@ found or accepted, or that the options are read rightly.
 - **A booklet's pages.** In three booklets, each maze's footer is run again. Its sheet and its key's
   sheets have to match what that makes, in order and with the right number, and the model checks
   those as above. The cover's words are read back, and its footer is run again too.
+- **Rotated pages.** For five mazes and three booklets, each rotated maze has to match the upright
+  one with its sheet turned by that many degrees. The model checks it and its key as above, playing
+  by the habit that's printed on its sheet. The footers are read back, and the booklets' are run
+  again. That a rotated booklet picks the same mazes as an upright one is only tested.
 - **That a key can be read, and that its sheets have each turn once.** A model measures all of the
   type in those keys, and in made-up ones of every size. It also checks that no text overlaps other
   text or reaches a sheet's edge, going by Helvetica's rough widths.
@@ -116,7 +141,8 @@ found or accepted, or that the options are read rightly.
 - **That a footer gives the same maze again,** for 50 seeds at every level, width and height. They
   are in src/known_mazes.txt and test/known_seeds.sh. NOTES.md tells of the few seeds that changed.
   That script also has seven mazes of chosen lengths, and two booklets.
-- That a good maze is accepted. The model gives the same verdict on 4,000 random ones.
+- That a good maze is accepted. The model gives the same verdict on 4,000 random ones, with
+  either habit.
 - That every square can be walked to.
 - That the designer finishes, and how near it comes to the level's length. slow/every_length.sh
   tries every allowed length at every size, for one seed, and isn't run with the other tests.
