@@ -95,11 +95,12 @@ For every maze that's given to the pages, whichever way round:
 - No escape takes fewer turns than the key.
 - None of the shortest walks to the exit succeeds.
 - Every escape lures the slime: it walks into a pocket, and is then trapped there for at least one
-  turn. Sitting where it started doesn't count, but walking in whatever you do does.
-- A pocket has just one open side, and the slime counts as trapped there just when its habit allows
-  it no step.
-- A replay of the key has the key's own turns, up to the step through the gap, and dividing them
-  among the maps loses none.
+  turn. Sitting where it started doesn't count. A pocket that it would enter whatever you did does
+  count, so the lure isn't always your doing.
+- A pocket has just one open side. The slime is trapped there when its habit allows it no step, and
+  only then.
+- The key's turns are shared out among its maps in order, with none lost or repeated. The last turn,
+  through the gap, is added when the key is drawn, and is only tested.
 - If the designer is given a length, the key has exactly that many turns.
 - The four ways round are rotations of one puzzle. Its walls, exit, coins and slime's habit rotate
   together, and so does each move of its key, so the key has the same number of turns.
@@ -107,15 +108,17 @@ For every maze that's given to the pages, whichever way round:
   matching squares after every turn, and it's won or lost at the same turn.
 
 For every booklet that's given to the pages:
-- It has as many mazes as its plan says, and each one's key has the turns that the formula gives.
+- It has the chosen number of mazes, and their lengths follow the formula under "Booklets".
 - Each maze's quickest escape is longer than the one before.
 - Any two mazes differ in at least one inner wall.
-- Each maze is the one that the designer makes alone, from the size, length, seed and rotation
-  kept with it. That rotation is the booklet's.
+- Every maze has the booklet's rotation, and can be made again alone from its own size, length, seed
+  and rotation.
 
 The proofs stop where the drawing begins, and say nothing about the SVG or its English. The habit
-that they mean is `follows_habit` in src/chase.stet. They also don't say that a good maze is ever
-found or accepted, or that the options are read rightly.
+that they mean is `follows_habit` in src/chase.stet, which may be sideways first or up or down
+first. That an unrotated maze's slime goes sideways first is only tested. So is that the options are
+read rightly, that a maze has the size that you asked for, and that a good maze is ever found or
+accepted.
 
 ## What's only tested
 - **The pages.** A separate model reads the two SVG files for 55 mazes. It follows the key by the
