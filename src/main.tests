@@ -5,7 +5,7 @@ import server/scenarios { CommandResult, read_file, run_command }
 import ./key_reader { follow_key, lines_in }
 import ./layout
 import ./ruler
-import ./tabletop { Spot, between, number, sheets_in, tables_on }
+import ./tabletop { Spot, between, number, sheets_in, tables_on, words_on }
 
 const small = "--width 4 --height 5"
 
@@ -420,5 +420,17 @@ test "a wrong rotation prints no page" with scenarios {
       exit_code: 2,
       stderr: "slime: --rotate must be 0, 90, 180 or 270 (see --help)\n",
     }
+  })
+}
+
+test "a maze on its side warns of the slime's habit, and each sheet of its key gives it"
+    with scenarios {
+  with_tool(() => {
+    expect run_command("--seed 1 --rotate 90 -o maze.svg -k key.svg") == CommandResult {}
+    expect words_on(saved("maze.svg")).contains("Watch out: this slime goes up or down first!")
+
+    key = saved("key.svg")
+    expect sheets_in(key).map(sheet => words_on(sheet).count("The slime goes up or down first."))
+      == [1, 1]
   })
 }
