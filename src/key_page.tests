@@ -1,11 +1,11 @@
 import ./chase { Position }
 import ./layout
-import ./maze { Side }
+import ./maze { Axis, Side }
 import ./random_maze { random_maze }
 import ./rotation { Rotation }
 import ./ruler
 import ./sketch { one_lure, sketch }
-import ./tabletop { words_on }
+import ./tabletop { sheets_in, words_on }
 
 test "the key words each turn of both coins" {
   (maze, start) = sketch(one_lure)
@@ -67,6 +67,9 @@ fn check_made_up_key(width: Side, height: Side, sizes: [StageSize], seed: u64, r
   layout.check_key(key)
   ruler.check_readable(key)
 
+  reminders = if rotation is :quarter | :three_quarters { 1 } else { 0 }
+  expect sheets_in(key).all(sheet => words_on(sheet).count(tabletop.reminder) == reminders)
+
   // The first cell of each line has its turn's number, unless it's a heading.
   cells = ruler.writing_on(key).filter(writing => writing.is_in_turn)
   numbers = cells.chunks(3).filter_map(line => line[0].words.to_int())
@@ -96,4 +99,23 @@ test "so can the keys with the tallest panels and the longest footer, at every s
   set_time_limit(120s)
   sizes = List.filled(each(1..=9), StageSize(7))
   check_made_up_key(each(4..=10), each(4..=10), sizes, u64.max_value(), :three_quarters)
+}
+
+test "either habit's key has the same maps on the same sheets, at the same size" (
+  width: Side,
+  height: Side,
+  first: StageSize,
+  rest: List<StageSize>,
+  seed: u64,
+) {
+  set_time_limit(120s)
+  recipe = Recipe { width, height, length: :level(:medium), seed }
+  maps_by_habit = Axis.all.map(preferred => {
+    maze = random_maze(width, height, seed, preferred).0
+    key = paper.file(title, draw_stages(maze, made_up_stages(maze, [first] + rest), recipe))
+    counts = sheets_in(key).map(sheet => sheet.count("<svg x="))
+    (counts, ruler.pictures_on(key).map(picture => picture.scale))
+  })
+
+  expect maps_by_habit[0] == maps_by_habit[1]
 }

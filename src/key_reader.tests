@@ -12,8 +12,7 @@ pub fn follow_key(page: Table, key: Str) -> Int {
   maps = tables_on(key)
   var now = copy page, turns = 0
   for at, panel in panels_in(key) {
-    // Only the page gives the slime's habit.
-    expect Table { ..maps[at], is_up_or_down_first: page.is_up_or_down_first } == now
+    expect maps[at] == now  // So each sheet has to give the page's habit, too.
     names = names_on(panel, now)
     var marks = Marks { yours: Trail { route: [now.you] }, slimes: Trail { route: [now.slime] } }
     for line in lines_on(panel) {

@@ -1,6 +1,6 @@
 // Checks that what's drawn on a page can be seen there. It calls none of the program's code.
 import ./ruler
-import ./tabletop { Table, between, number, sheets_in, spot_at, table_in, words_on }
+import ./tabletop { Table, between, number, sheets_in, spot_at, table_in, tables_on, words_on }
 
 data Area { x: Int, y: Int, width: Int, height: Int }
 
@@ -104,6 +104,30 @@ pub fn check_page(page: Str) {
   picture = page.split_text("<svg x=").list()[1]
   check_view(picture, table_in(picture))
   check_arrow(picture, table_in(picture))
+  check_warning(page)
+}
+
+// Someone who knows the game doesn't read the rules again, so a page warns of an unusual habit, and
+// only of that.
+fn check_warning(page: Str) {
+  maze = tables_on(page)[0]
+  expect words_on(page).count(tabletop.warning) == if maze.is_up_or_down_first { 1 } else { 0 }
+  if not maze.is_up_or_down_first { return }
+
+  all_writing = ruler.writing_on(page)
+  ruler.check_writing(all_writing)
+  warning = all_writing.first_where(writing => writing.words == tabletop.warning)
+    else panic("the warning should have a line to itself")
+  rules = all_writing.filter(writing => tabletop.rules(true).contains(writing.words))
+  expect warning.is_bold and rules.all(writing => writing.points <= warning.points)
+
+  // The maze's picture has the exit's arrow in it.
+  (title, picture) = (all_writing[0], ruler.pictures_on(page)[0])
+  expect title.bounds.bottom < warning.bounds.top and warning.bounds.bottom < picture.frame.top
+
+  // With no warning, the maze and a border of 120 units are fitted to 184 by 180 mm.
+  usual_scale = min(184.0 / F64(maze.size.0 + 120), 180.0 / F64(maze.size.1 + 120))
+  expect picture.scale >= 0.95 * usual_scale
 }
 
 pub fn check_key(key: Str) {
@@ -120,6 +144,17 @@ pub fn check_key(key: Str) {
   }
 
   check_order(key)
+  check_clear_of_maps(key)
+}
+
+// The legend, the reminder and the footer, which all name the slime, stay out of the maps' room.
+fn check_clear_of_maps(key: Str) {
+  pictures = ruler.pictures_on(key)
+  for writing in ruler.writing_on(key) {
+    if writing.words.contains("slime") {
+      expect not pictures.any(picture => picture.frame.overlaps(writing.bounds))
+    }
+  }
 }
 
 // The sheets lie one below another, in order.

@@ -1,3 +1,7 @@
+import ./layout
+import ./maze { Side }
+import ./random_maze { random_maze }
+import ./rotation { Rotation }
 import ./ruler
 import ./sketch { one_lure, one_lure_on_its_side, sketch }
 import ./tabletop { tables_on, words_on }
@@ -28,12 +32,12 @@ test "the rules' pictures show a step sideways, a step down and no step" {
 }
 
 test "the page says just what the tabletop model plays by, and nothing else" {
-  preferred = each(Axis.all)
+  (preferred, warning) = each((Axis.sideways, ""), (Axis.up_or_down, " {tabletop.warning}"))
   expect words_on(page(preferred))
     == [
       "Outwit the Slime",
       "Put one coin on the smiling face, which is you, and one on the slime.",
-      "Can you get out in 6 turns?",
+      "Can you get out in 6 turns?{warning}",
       tabletop.rules(is_up_or_down_first: preferred is :up_or_down),
       "slime --seed 9 --width 4 --height 4 --level easy",
     ].join(" ")
@@ -50,4 +54,24 @@ test "the walls and coins in each rule's picture call for the step that it shows
 
 test "either habit can be read, and its words don't overlap" {
   ruler.check_writing(ruler.writing_on(page(each(Axis.all))))
+}
+
+// This is far faster than the designer.
+fn random_puzzle(width: Side, height: Side, preferred: Axis) -> Puzzle {
+  var seed: u64 = 0
+  loop {
+    seed += 1
+    (maze, start) = random_maze(width, height, seed, preferred)
+    return Puzzle(maze, start) catch puzzle.Rejection(_) { continue }
+  }
+}
+
+test "at any size, with its exit on any side, a page warns just if its slime goes up or down first" {
+  set_time_limit(120s)
+  (width, height) = (each(4..=10), each(4..=10))
+  upright = random_puzzle(width, height, each(Axis.all))
+  for rotation in Rotation.all {
+    recipe = Recipe { width, height, length: :level(:easy), seed: 9, rotation }
+    layout.check_page(draw(upright.rotated(rotation), recipe))
+  }
 }

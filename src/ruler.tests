@@ -2,10 +2,13 @@
 import ./tabletop { between }
 
 // Lengths are in millimeters, from the top left corner of the file.
-data Bounds { left: F64, top: F64, right: F64, bottom: F64 }
+pub data Bounds { left: F64, top: F64, right: F64, bottom: F64 }
 
 // One piece of text. A line of turns is made of three.
-pub data Writing { words: Text, points: F64, is_in_turn: Bool, bounds: Bounds }
+pub data Writing { words: Text, points: F64, is_bold: Bool, is_in_turn: Bool, bounds: Bounds }
+
+// A picture can't draw outside its frame. `scale` is the millimeters in one of its units.
+pub data Picture { frame: Bounds, scale: F64 }
 
 // What an element takes from those around it. `x` and `y` are its origin, and `scale` is the
 // millimeters in one of its units.
@@ -20,20 +23,37 @@ const unprinted_edge = 6.0
 
 pub fn writing_on(page: Str) -> List<Writing> {
   style = between(page, "<style>", "</style>")
-  var pens: List<Pen> = [Pen {}], found = List<Writing>()
+  var found = List<Writing>()
+  for_each_element(page, (pen, tag, words) => {
+    if tag.starts_with("text ") { found.push(pen.write(tag, words, style)) }
+  })
+
+  found
+}
+
+pub fn pictures_on(page: Str) -> List<Picture> {
+  var found = List<Picture>()
+  for_each_element(page, (pen, tag, _) => {
+    if tag.starts_with("svg x=") { found.push(pen.picture(tag)) }
+  })
+
+  found
+}
+
+// Gives `visit` the pen that an element is drawn with, its tag, and the words after that.
+fn for_each_element(page: Str, visit: fn(Pen, Str, Str)) {
+  var pens: List<Pen> = [Pen {}]
   for element in page.replace("\"", "'").split('<') {
     (tag, some(words)) = element.cut('>') else continue
     pen = pens[pens.size - 1]
+    visit(pen, tag, words)
     match tag.cut(' ').0 {
       "svg" => pens.push(pen.in_picture(tag))
       "g" => pens.push(pen.in_group(tag))
       "/svg" | "/g" => _ = pens.pop()
-      "text" => found.push(pen.write(tag, words, style))
       else => {}
     }
   }
-
-  found
 }
 
 // Nothing is under 6 points, no line of turns is under 8, and no text overlaps other text or is cut
@@ -65,7 +85,7 @@ fn Writing.is_on_one_sheet(self) -> Bool {
   across and unprinted_edge <= top <= bottom <= sheet_height - unprinted_edge
 }
 
-fn Bounds.overlaps(self, other: Bounds) -> Bool {
+pub fn Bounds.overlaps(self, other: Bounds) -> Bool {
   @left < other.right and other.left < @right and @top < other.bottom and other.top < @bottom
 }
 
@@ -78,6 +98,13 @@ fn Pen.in_picture(self, tag: Str) -> Pen {
   x = length(attribute(tag, "x", "0")) + width / 2.0 - zoom * (view_x + view_width / 2.0)
   y = length(attribute(tag, "y", "0")) + height / 2.0 - zoom * (view_y + view_height / 2.0)
   @moved(x, y, zoom)
+}
+
+fn Pen.picture(self, tag: Str) -> Picture {
+  near = @moved(length(attribute(tag, "x")), length(attribute(tag, "y")), 1.0)
+  far = near.moved(length(attribute(tag, "width")), length(attribute(tag, "height")), 1.0)
+  frame = Bounds { left: near.x, top: near.y, right: far.x, bottom: far.y }
+  Picture { frame, scale: @in_picture(tag).scale }
 }
 
 fn Pen.in_group(self, tag: Str) -> Pen {
@@ -110,7 +137,8 @@ fn Pen.write(self, tag: Str, words: Str, style: Str) -> Writing {
 
   (top, bottom) = (anchor.y - 0.75 * size, anchor.y + 0.21 * size)
   bounds = Bounds { left, top, right: left + width, bottom }
-  Writing { words, points: size / mm_per_point, is_in_turn: @is_in_turn, bounds }
+  is_bold = rules.contains("font-weight: bold") or attribute(tag, "font-weight") == "bold"
+  Writing { words, points: size / mm_per_point, is_bold, is_in_turn: @is_in_turn, bounds }
 }
 
 // Returns about how wide a character is in Helvetica, as a share of the type's size.

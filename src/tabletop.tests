@@ -8,7 +8,7 @@ pub data Table {
   wall_middles: Set<Spot>,
   you: Spot,
   slime: Spot,
-  is_up_or_down_first: Bool = false,  // This comes from the rules on its sheet.
+  is_up_or_down_first: Bool = false,  // This comes from its sheet's rules, or a key's reminder.
 }
 
 // The state of a game that's still going on.
@@ -40,6 +40,10 @@ pub fn rules(is_up_or_down_first: Bool) -> Text {
     "Otherwise it stays put. It never steps away from you, even to get around a wall.",
   ].join(" ")
 }
+
+// What a page and a key's sheet have to say if their slime doesn't go sideways first.
+pub const warning = "Watch out: this slime goes up or down first!"
+pub const reminder = "The slime goes up or down first."
 
 pub const moves = [("left", -1, 0), ("right", 1, 0), ("up", 0, -1), ("down", 0, 1), ("pause", 0, 0)]
 
@@ -74,7 +78,9 @@ pub fn sheets_in(file: Str) -> List<Str> { copy file.split_text("<rect width=").
 pub fn tables_on(page: Str, min_squares: Int = 16) -> List<Table> {
   var tables = List<Table>()
   for sheet in sheets_in(page) {
-    is_up_or_down_first = words_on(sheet).contains(rules(is_up_or_down_first: true))
+    words = words_on(sheet)
+    is_up_or_down_first =
+      words.contains(rules(is_up_or_down_first: true)) or words.contains(reminder)
     for picture in sheet.split_text("<svg x=") {
       if picture.count("class='floor") >= min_squares {
         tables.push(Table { ..table_in(picture), is_up_or_down_first })
