@@ -1,12 +1,7 @@
 # Notes
 
 ## Open questions about the spec
-- **May the slime prefer up and down, on a maze that's rotated by 90 or 270 degrees?** SPEC.md says
-  that it prefers sideways moves, and the ticket for `--rotate` doesn't mention its habit. But a
-  quarter turn makes sideways into up and down. With the usual habit, that sheet would be another
-  puzzle, often with no way out, which breaks rules 2, 3 and 15. So for now the habit turns with the
-  maze, and those sheets say "Up or down first". If it must always be sideways, only 0 and 180 can
-  be offered.
+None.
 
 ## Rules that must always hold
 1. The slime does just what the printed rule says, so I never have to choose for it.
@@ -33,6 +28,8 @@
 14. Whatever holds for one maze and its key holds for each one in a booklet.
 15. Whichever way round a maze is printed, it's the same puzzle, and takes the same number of turns.
 16. A rotated sheet's footer makes that maze or booklet again, the same way round.
+17. The slime's habit turns with the maze, so at 90 and 270 degrees it goes up or down first.
+18. Each page and key sheet whose slime goes up or down first says so plainly, and no other does.
 
 ## Other rules
 - The exit is a gap in the outer wall. Stepping through it takes a turn and ends the game, so the
@@ -67,6 +64,10 @@
   counts only its own sheets. The booklet's own sheets aren't counted that way.
 - A rotated maze's key is laid out for the maze as it lies, so at 90 or 270 degrees it may take more
   or fewer sheets. It has the same turns on each map.
+- A page's warning of the habit is a bold line between the title and the maze, at least as large as
+  the rules' words. It touches nothing, and the squares shrink by a twentieth at most to make room.
+  A booklet's cover has none, since nobody plays on it.
+- A key gives that habit in a line above its maps, which changes neither their size nor their sheets.
 - A booklet is listed only once everything is saved, and not if it or its keys went to standard
   output, by any name.
 - A booklet is saved as a page is, and its keys as a key is. Both print on A4 or US Letter as a long

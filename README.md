@@ -51,8 +51,8 @@ number of turns. The walls, the exit and the coins' squares rotate, and the word
 upright. `--width` and `--height` give the size before it's rotated.
 
 **At 90 and 270, the slime goes up or down first,** and sideways only if it can't. Its habit has to
-turn with the maze, or the puzzle would change. Each sheet prints its own habit, so have the
-children play by the rules on their own sheets.
+turn with the maze, or the puzzle would change. Those pages say "Watch out: this slime goes up or
+down first!" above the maze, and each sheet of their keys gives the habit too.
 
 Each way round has its own key. It shows the same escape, with the directions and squares of the
 rotated sheet, where A1 is still at the top left. In a booklet, every maze is rotated. Unless D is
@@ -71,7 +71,8 @@ A booklet and its keys print in the same way. The largest booklet's keys take ab
 file of more than 30 sheets may look blank in a program that isn't a web browser.
 
 The page's squares depend on the maze's longer side. They're 22 mm across at 7, about 20 mm at 8,
-and 16 to 18 mm at 9 or 10, where buttons or small counters serve better than coins.
+and 16 to 18 mm at 9 or 10, where buttons or small counters serve better than coins. At 90 and 270,
+they're up to a thirtieth smaller, to make room for the warning.
 
 ## How it works
 src/designer.stet starts with an empty room, and makes thousands of small edits to the walls, the
@@ -132,6 +133,9 @@ accepted.
   one with its sheet turned by that many degrees. The model checks it and its key as above, playing
   by the habit that's printed on its sheet. The footers are read back, and the booklets' are run
   again. That a rotated booklet picks the same mazes as an upright one is only tested.
+- **That an unusual habit is pointed out.** Pages of every size, with the exit on each side, have the
+  warning just when their rules say up or down first. Its type, its place and the squares are
+  measured. Each sheet of a key has to give its page's habit, and keep its maps and their size.
 - **That a key can be read, and that its sheets have each turn once.** A model measures all of the
   type in those keys, and in made-up ones of every size. It also checks that no text overlaps other
   text or reaches a sheet's edge, going by Helvetica's rough widths.

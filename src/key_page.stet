@@ -34,6 +34,7 @@ const min_map_points = 6.0
 
 const title = "Outwit the Slime: the key"
 const legend = "Numbers show where each coin ends a turn. The slime’s route is dashed, and a pocket that traps it is green."
+const reminder = "The slime goes up or down first."
 
 data Panel { drawing: Html, width: Int, height: Int }
 
@@ -45,10 +46,20 @@ pub fn sheets(puzzle: Puzzle, recipe: Recipe) -> List<Html> {
 
 fn draw_stages(maze: Maze, all_stages: [List<Turn>], recipe: Recipe) -> List<Html> {
   heading: Html = "<text class='centered' x='{paper.center}' y='304'>{legend}</text>\n"
-  bodies = arrange(maze, all_stages).map(maps => Html.join([heading, maps]))
+  bodies = arrange(maze, all_stages).map(maps => Html.join([heading, with_reminder(maze, maps)]))
   turn_count = all_stages.sum(stage => stage.size) + 1  // The last is the step through the gap.
   subtitle = "The quickest escape takes {turn_count} turns. Read the maps from left to right."
   paper.numbered(bodies.map(body => paper.sheet(title, subtitle, body, recipe.command())))
+}
+
+// The maps move down into the space above the footer, so they keep their size and their sheets.
+fn with_reminder(maze: Maze, maps: Html) -> Html {
+  if maze.preferred is :sideways { return maps }
+  """
+    <text class='centered for-slime' x='{paper.center}' y='350' font-weight='bold'>{reminder}</text>
+    <g transform='translate(0 30)'>
+    {maps}</g>
+    """
 }
 
 // Returns the panels of each sheet, drawn in place.

@@ -434,3 +434,13 @@ test "a maze on its side warns of the slime's habit, and each sheet of its key g
       == [1, 1]
   })
 }
+
+test "a sheet that needs no warning is the file that it always was" with scenarios {
+  with_tool(() => {
+    expect run_command("--seed 1 --rotate 180 -o maze.svg -k key.svg") == CommandResult {}
+    expect codec.hex(sha256.sha256(saved("maze.svg")))
+      == "e57f47485cf50b1efc9062aa3fdbe5824f635a217933db39c44f11685f7a3dd5"
+    expect codec.hex(sha256.sha256(saved("key.svg")))
+      == "ed3c239337df78a30c6de9dc494f8c9e1d4757287589e1abc73e46bd27e59cf5"
+  })
+}

@@ -49,15 +49,29 @@ fn habit(preferred: Axis) -> List<Rule> {
 
 const maze_frame = Frame { x: margin, y: 285, width: paper.inner_width, height: 1800 }
 
+// Someone who knows the game won't read the rules again. The maze gives up some room for this line.
+const warning = "Watch out: this slime goes up or down first!"
+const warning_height = 60
+
 pub fn draw(puzzle: Puzzle, recipe: Recipe) -> Text { paper.file(title, [sheet(puzzle, recipe)]) }
 
 pub fn sheet(puzzle: Puzzle, recipe: Recipe) -> Html {
-  drawing: Html =
-    "{board.draw(puzzle.maze)}{board.exit_arrow(puzzle.maze.exit)}{board.coins(puzzle.start)}"
-  picture = paper.fit(drawing, board.bounds(puzzle.maze), maze_frame)
-  body: Html = "{picture}{rules(puzzle.maze.preferred, 2130)}"
+  body: Html = "{maze_with_warning(puzzle)}{rules(puzzle.maze.preferred, 2130)}"
   subtitle = "Put one coin on the smiling face, which is you, and one on the slime. Can you get out in {puzzle.key.size} turns?"
   paper.sheet(title, subtitle, body, recipe.command())
+}
+
+fn maze_with_warning(puzzle: Puzzle) -> Html {
+  drawing: Html =
+    "{board.draw(puzzle.maze)}{board.exit_arrow(puzzle.maze.exit)}{board.coins(puzzle.start)}"
+  bounds = board.bounds(puzzle.maze)
+  if puzzle.maze.preferred is :sideways { return paper.fit(drawing, bounds, maze_frame) }
+
+  (y, height) = (maze_frame.y + warning_height, maze_frame.height - warning_height)
+  """
+    <text class="heading centered for-slime" x="{paper.center}" y="322">{warning}</text>
+    {paper.fit(drawing, bounds, Frame { ..maze_frame, y, height })}
+    """
 }
 
 fn rules(preferred: Axis, top: Int) -> Html {

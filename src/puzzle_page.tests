@@ -32,12 +32,12 @@ test "the rules' pictures show a step sideways, a step down and no step" {
 }
 
 test "the page says just what the tabletop model plays by, and nothing else" {
-  (preferred, warning) = each((Axis.sideways, ""), (Axis.up_or_down, " {tabletop.warning}"))
+  (preferred, extra) = each((Axis.sideways, ""), (Axis.up_or_down, " {tabletop.warning}"))
   expect words_on(page(preferred))
     == [
       "Outwit the Slime",
       "Put one coin on the smiling face, which is you, and one on the slime.",
-      "Can you get out in 6 turns?{warning}",
+      "Can you get out in 6 turns?{extra}",
       tabletop.rules(is_up_or_down_first: preferred is :up_or_down),
       "slime --seed 9 --width 4 --height 4 --level easy",
     ].join(" ")

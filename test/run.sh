@@ -17,6 +17,8 @@ grep -q '>Maze 20 of 20<' keys.svg
 "$PROGRAM" $booklet --rotate 270 -o book.svg -k keys.svg | cmp - list
 [ "$(grep -c '>slime .* --rotate 270<' book.svg)" = 21 ]
 [ "$(grep -c '>1. Up or down first<' book.svg)" = 20 ]
+[ "$(grep -c '>Watch out: this slime goes up or down first!<' book.svg)" = 20 ]
+[ "$(grep -c '>The slime goes up or down first.<' keys.svg)" = "$(grep -c '>slime ' keys.svg)" ]
 grep -q '>Maze 20 of 20<' keys.svg
 
 # A list that's lost is a failure.
