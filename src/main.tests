@@ -444,3 +444,63 @@ test "a sheet that needs no warning is the file that it always was" with scenari
       == "ed3c239337df78a30c6de9dc494f8c9e1d4757287589e1abc73e46bd27e59cf5"
   })
 }
+
+// These seeds are in print: the cover's, and then each maze's. So maze k's is at k.
+test "a booklet's mirrored maze is replaced, and the others keep their places" with scenarios {
+  set_time_limit(120s)
+  (options, repeat, old_seeds) = each(
+    (
+      "--seed 1 --width 4 --height 4 --count 13",
+      13,
+      """
+        1 702921833 520436619 574105700 391328602 697178416 143572036 71045216 381184446 867152484
+        551709863 932572442 957218166 932772701
+        """,
+    ),
+    (
+      "--seed 21 --width 4 --height 4 --count 3 --turns 18-20 --rotate 270",
+      2,
+      """
+        21 30961861 806722735 681680621
+        """,
+    ),
+    (
+      "--seed 9 --width 4 --height 5 --count 17",
+      12,
+      """
+        9 2583439 251489372 132462250 732694425 920585018 744408710 682875410 503993385 149441397
+        453817237 752077850 989175444 171564926 760505509 932555143 947797579 51338859
+        """,
+    ),
+  )
+  with_tool(() => {
+    expect run_command("{options} -o book.svg -k keys.svg").exit_code == 0
+    sheets = sheets_in(saved("book.svg"))
+    expect sheets.size == old_seeds.words().count()
+    for at, seed in old_seeds.words().list() {
+      expect footer_of(sheets[at]).starts_with("--seed {seed} ") == (at != repeat)
+    }
+  })
+}
+
+test "mazes a quarter turn apart stay, and a replaced sheet's footer still makes it"
+    with scenarios {
+  set_time_limit(120s)
+  (options, page_hash, key_hash) = each(
+    (
+      "--seed 37 --width 4 --height 4 --count 8",
+      "e5b40df5eaa58618bd152b29c50d68910e4aef67dc584c23370122c145730c26",
+      "a3adba36d6bc17df3371c317012add9d970a6e91de943a559e3e443e2bb798b4",
+    ),
+    (
+      "--seed 932772701 --width 4 --height 4 --turns 20",
+      "eee84d2016adf196afe79233d74a96f03e340a3e7fe3aa6d2133ca7c6fe834a6",
+      "50c61712836be0f82b4efd41518e758b05cbd033457d90b932ff730fa14ca418",
+    ),
+  )
+  with_tool(() => {
+    expect run_command("{options} -o page.svg -k key.svg").exit_code == 0
+    expect codec.hex(sha256.sha256(saved("page.svg"))) == page_hash
+    expect codec.hex(sha256.sha256(saved("key.svg"))) == key_hash
+  })
+}
