@@ -3,7 +3,7 @@
 import parallel
 import random { Rng }
 import ./designer { Recipe, max_turns, min_turns, short_seed_count }
-import ./maze { Side, walls_differ }
+import ./maze { Flip, Side, walls_differ }
 import ./puzzle { Puzzle }
 import ./rotation { Rotation }
 
@@ -36,7 +36,9 @@ pub type Booklet { pub readonly plan: Plan, pub readonly entries: List<Entry> }
     @entries[at - 1].puzzle.key.size < @entries[at].puzzle.key.size
   }
   claim every at, entry in @entries {
-    every earlier in @entries[..at] { walls_differ(earlier.puzzle.maze, entry.puzzle.maze) }
+    every earlier in @entries[..at] {
+      every flip: Flip { walls_differ(earlier.puzzle.maze, entry.puzzle.maze, flip) }
+    }
   }
 
 // Returns the command that makes this booklet.

@@ -265,7 +265,7 @@ test "each maze in a booklet is what its footer makes, and keeps every rule" wit
 
     mazes = tables_on(book)
     for at, maze in mazes {
-      expect mazes[..at].all(earlier => earlier.inner_walls() != maze.inner_walls())
+      expect not mazes[..at].any(earlier => earlier.looks_like(maze))
     }
   })
 }

@@ -21,6 +21,9 @@ pub type Axis = sideways | up_or_down
 // One of a square's four sides.
 pub data Edge { square: Square, side: Direction }
 
+// The ways to lay a maze down that one habit plays alike. A quarter turn isn't among them.
+pub type Flip = as_it_lies | left_to_right | top_to_bottom | half_turn
+
 // Each inner wall is stored once, so that it blocks both ways.
 pub type Maze {
   pub readonly width: Side,
@@ -55,12 +58,31 @@ pub spec fn is_same_line(a: Edge, b: Edge) -> Bool {
   a == b or (is_beside(a.square, a.side, b.square) and is_beside(b.square, b.side, a.square))
 }
 
-// Whether one maze has an inner wall where the other has none. Their exits don't count.
-pub spec fn walls_differ(a: Maze, b: Maze) -> Bool {
-  any edge: Edge {
-    a.contains(edge.square)
-      and not is_on_border(a.width, a.height, edge)
-      and a.has_wall(edge.square, edge.side) != b.has_wall(edge.square, edge.side)
+// Whether flipping the maze carries one edge to the other.
+spec fn flips_onto(flip: Flip, maze: Maze, from: Edge, to: Edge) -> Bool {
+  across = if flip is :left_to_right | :half_turn {
+    from.square.column + to.square.column == maze.width - 1 and to.side.dx == -from.side.dx
+  } else {
+    to.square.column == from.square.column and to.side.dx == from.side.dx
+  }
+
+  down = if flip is :top_to_bottom | :half_turn {
+    from.square.row + to.square.row == maze.height - 1 and to.side.dy == -from.side.dy
+  } else {
+    to.square.row == from.square.row and to.side.dy == from.side.dy
+  }
+
+  across and down
+}
+
+// Whether, once `a` is flipped, one maze has an inner wall where the other has none. Their exits
+// don't count.
+pub spec fn walls_differ(a: Maze, b: Maze, flip: Flip) -> Bool {
+  any from: Edge {
+    a.contains(from.square) and not is_on_border(a.width, a.height, from) and any to: Edge {
+      flips_onto(flip, a, from, to)
+        and a.has_wall(from.square, from.side) != b.has_wall(to.square, to.side)
+    }
   }
 }
 
@@ -137,7 +159,7 @@ pub fn Maze.inner_wall_count(self) -> Int { @inner_walls.count(is_present => is_
 
 // Compares the inner walls of two mazes of one size.
 pub fn Maze.has_same_walls(self, other: Maze) -> Bool {
-  claim result or walls_differ(self, other)
+  claim result or walls_differ(self, other, :as_it_lies)
 
   for square in @squares() {
     for side in Direction.all {

@@ -156,7 +156,16 @@ pub fn Table.turned(self, degrees: Int) -> Table {
 // What was at the top is now on the right, and what was on the left is now at the top.
 fn Table.after_quarter_turn(self, spot: Spot) -> Spot { (@size.1 - spot.1, spot.0) }
 
-pub fn Table.inner_walls(self) -> Set<Spot> {
+// Whether the inner walls match, as the sheets lie or once one is mirrored or turned upside down.
+pub fn Table.looks_like(self, other: Table) -> Bool {
+  [self, @turned(180)].any(maze => {
+    walls = maze.inner_walls()
+    mirrored = Set.of(walls.keys().map(middle => (@size.0 - middle.0, middle.1)))
+    other.inner_walls() == walls or other.inner_walls() == mirrored
+  })
+}
+
+fn Table.inner_walls(self) -> Set<Spot> {
   Set.of(@wall_middles.keys().filter(middle => not @is_outside(middle)))
 }
 
