@@ -22,9 +22,10 @@ None.
 11. If I choose a length, the quickest escape takes exactly that many turns. Every allowed length
     works at every seed.
 12. In a booklet, each maze's quickest escape is longer than the one before, and no two mazes have
-    the same walls.
+    the same walls, even mirrored or upside down.
 13. The key numbered 3 solves the maze numbered 3, and every footer makes the same maze or booklet
-    again.
+    again. Rule 12 outranks this one and rule 7 for an old cover's footer, but only for the mazes
+    that repeated an earlier one's walls. A maze's own footer, old or new, always makes that maze.
 14. Whatever holds for one maze and its key holds for each one in a booklet.
 15. Whichever way round a maze is printed, it's the same puzzle, and takes the same number of turns.
 16. A rotated sheet's footer makes that maze or booklet again, the same way round.
@@ -56,7 +57,11 @@ None.
   and the turns' numbers run on from sheet to sheet.
 - Each sheet of a key has its title and the footer. If there are several, each also says which it
   is, as in "Sheet 2 of 5".
-- Two mazes have the same walls if their inner walls are the same, wherever their exits are.
+- Two mazes have the same walls if one's inner walls are the other's as they lie, flipped left to
+  right, flipped top to bottom or given a half turn, wherever their coins and exits are. A quarter
+  turn or a diagonal flip doesn't count, since the same habit plays those differently.
+- A maze that replaces a repeat has the same length, and repeats no other maze in the booklet, earlier
+  or later. It's the same one at every rotation.
 - A booklet's mazes have seeds of their own, of at most nine digits, which come from the booklet's.
   The cover's footer always has `--turns A-B`, even if that was left out.
 - A booklet's maze, and each sheet of its key, says which it is to the left of the footer, as in

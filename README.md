@@ -44,6 +44,12 @@ makes that maze alone. `-k` saves all the keys in one other file, with the maze'
 sheet. With `-o`, the program also lists the mazes, as in `Maze 3: 26 turns`, unless the booklet or
 its keys go to standard output. The largest booklet takes about four seconds on four cores.
 
+No two mazes in a booklet have the same inner walls, even mirrored or upside down. Earlier versions
+could repeat a small maze in those ways. **The footer on such a booklet's cover now gives a new maze
+in place of each one that repeated an earlier maze,** and a new key for it. The cover, the list and
+all of the other mazes are as they were. A replaced sheet's own footer still makes that maze, and
+with `-k`, its key.
+
 ## One puzzle, four ways round
 So that neighbors can't copy each other's moves, print one maze with `--rotate 0`, `90`, `180` and
 `270`. Give all four the same `--seed` and other options. They're the same puzzle, and take the same
@@ -83,7 +89,8 @@ edits or weights would give an old footer another maze, so the tests refuse it.
 
 For a chosen length, the designer keeps only mazes of just that length, and starts again if it finds
 none. src/booklet.stet picks a seed for each maze, and picks them all again if two mazes have the
-same walls. src/rotation.stet rotates a puzzle once it has been designed.
+same walls as they lie. Then it picks a new one for each maze that has an earlier one's walls
+mirrored or upside down. src/rotation.stet rotates a puzzle once it has been designed.
 
 ## What's proved
 For every maze that's given to the pages, whichever way round:
@@ -111,7 +118,8 @@ For every maze that's given to the pages, whichever way round:
 For every booklet that's given to the pages:
 - It has the chosen number of mazes, and their lengths follow the formula under "Booklets".
 - Each maze's quickest escape is longer than the one before.
-- Any two mazes differ in at least one inner wall.
+- Any two mazes differ in at least one inner wall, and still do if the earlier one is flipped left
+  to right, flipped top to bottom or given a half turn.
 - Every maze has the booklet's rotation, and can be made again alone from its own size, length, seed
   and rotation.
 
@@ -126,9 +134,12 @@ accepted.
   maps' own labels, checks each line, route, number and tinted pocket, and searches for a quicker
   way out or one with no lure. It also checks that no map is cropped or overlaps another. The drawn
   walls are checked on random mazes too.
-- **A booklet's pages.** In three booklets, each maze's footer is run again. Its sheet and its key's
+- **A booklet's pages.** In five booklets, each maze's footer is run again. Its sheet and its key's
   sheets have to match what that makes, in order and with the right number, and the model checks
   those as above. The cover's words are read back, and its footer is run again too.
+- **That only a repeat is replaced.** In three booklets from before mirror images counted, just the
+  repeated maze has a new seed. A fourth, with two mazes a quarter turn apart, is the file that it
+  was. The model agrees on which single walls are images of each other, at four sizes.
 - **Rotated pages.** For five mazes and three booklets, each rotated maze has to match the upright
   one with its sheet turned by that many degrees. The model checks it and its key as above, playing
   by the habit that's printed on its sheet. The footers are read back, and the booklets' are run
@@ -147,7 +158,7 @@ accepted.
   from. That those words mean what the model and `follows_habit` do was checked by eye.
 - **That a footer gives the same maze again,** for 50 seeds at every level, width and height. They
   are in src/known_mazes.txt and test/known_seeds.sh. NOTES.md tells of the few seeds that changed.
-  That script also has seven mazes of chosen lengths, and two booklets.
+  That script also has seven mazes of chosen lengths, and four booklets.
 - That a good maze is accepted. The model gives the same verdict on 4,000 random ones, with
   either habit.
 - That every square can be walked to.

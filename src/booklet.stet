@@ -35,11 +35,20 @@ pub type Booklet { pub readonly plan: Plan, pub readonly entries: List<Entry> }
   claim every at in 1..@entries.size {
     @entries[at - 1].puzzle.key.size < @entries[at].puzzle.key.size
   }
-  claim every at, entry in @entries {
-    every earlier in @entries[..at] {
-      every flip: Flip { walls_differ(earlier.puzzle.maze, entry.puzzle.maze, flip) }
-    }
+  claim every at, entry in @entries { is_unlike(entry, @entries[..at]) }
+
+// Whether a maze's walls differ from each of the others', even mirrored or upside down.
+spec fn is_unlike(entry: Entry, others: [Entry]) -> Bool {
+  every other in others {
+    every flip: Flip { walls_differ(other.puzzle.maze, entry.puzzle.maze, flip) }
   }
+}
+
+// Whether a maze has the rotation and the length that the plan gives to this place.
+spec fn fits(plan: Plan, at: Int, entry: Entry) -> Bool {
+  entry.recipe.rotation == plan.rotation
+    and entry.puzzle.key.size == plan.first + (plan.last - plan.first) * at / (plan.count - 1)
+}
 
 // Returns the command that makes this booklet.
 pub fn Plan.command(self) -> Text {
@@ -50,20 +59,24 @@ pub fn Plan.command(self) -> Text {
 pub fn design(plan: Plan) -> Booklet {
   claim result.plan == plan
 
+  // Printed covers rely on the order in which seeds are picked. So an exact repeat has all of the
+  // mazes drawn again, and only then is each flipped repeat replaced.
   var rng = random.new(plan.seed)
   loop {
-    entries = draw_entries(plan, edit rng)
+    var entries = draw_entries(plan, edit rng)
+    if has_exact_repeat(entries) { continue }
 
-    // Now and then, two small mazes differ only in their coins or their exits.
-    if not repeats_walls(entries) { return Booklet { plan, entries } }
+    replace_repeats(plan, edit entries, edit rng)
+    return Booklet { plan, entries }
   }
 }
 
-// Printed covers rely on how this picks the mazes' seeds.
 fn draw_entries(plan: Plan, edit rng: Rng) -> List<Entry> {
-  seeds = List.filled_by(plan.count, _ => u64(rng.below(short_seed_count)))
+  seeds = List.filled_by(plan.count, _ => draw_seed(edit rng))
   parallel.filled_by(plan.count, at => entry_for(plan, at, seeds[at]))
 }
+
+fn draw_seed(edit rng: Rng) -> u64 { u64(rng.below(short_seed_count)) }
 
 // `at` counts the mazes from 0.
 fn entry_for(plan: Plan, at: Int, seed: u64) -> Entry {
@@ -73,12 +86,56 @@ fn entry_for(plan: Plan, at: Int, seed: u64) -> Entry {
   Entry { recipe, puzzle: designer.design(recipe) }
 }
 
-fn repeats_walls(entries: [Entry]) -> Bool {
+// Now and then, two small mazes differ only in their coins or their exits.
+fn has_exact_repeat(entries: [Entry]) -> Bool {
   for at, entry in entries {
-    if entries[..at].any(earlier => earlier.puzzle.maze.has_same_walls(entry.puzzle.maze)) {
+    maze = entry.puzzle.maze
+    if entries[..at].any(earlier => earlier.puzzle.maze.has_same_walls(maze, :as_it_lies)) {
       return true
     }
   }
 
   false
+}
+
+fn replace_repeats(plan: Plan, edit entries: List<Entry>, edit rng: Rng) {
+  claim entries.size == (old entries).size
+  claim every at, entry in entries {
+    entry == (old entries)[at]
+      or (fits(plan, at, entry) and entry.puzzle == designer.design(entry.recipe))
+  }
+
+  claim every at, entry in entries { is_unlike(entry, entries[..at]) }
+
+  for at in 0..entries.size {
+    invariant every i, entry in entries {
+      entry == (old entries)[i]
+        or (fits(plan, i, entry) and entry.puzzle == designer.design(entry.recipe))
+    }
+
+    invariant every i in 0..at { is_unlike(entries[i], entries[..i]) }
+
+    if repeats_any(entries[at], entries[..at]) {
+      entries[at] = replacement(plan, at, entries, edit rng)
+    }
+  }
+}
+
+// It's unlike the later mazes too, or one of those would lose its place.
+fn replacement(plan: Plan, at: Int, entries: [Entry], edit rng: Rng) -> Entry {
+  claim fits(plan, at, result) and result.puzzle == designer.design(result.recipe)
+  claim is_unlike(result, entries)
+
+  loop {
+    entry = entry_for(plan, at, draw_seed(edit rng))
+    if not repeats_any(entry, entries) { return entry }
+  }
+}
+
+fn repeats_any(entry: Entry, others: [Entry]) -> Bool {
+  claim result or is_unlike(entry, others)
+
+  others.any(
+    other => Flip.all.any(flip => other.puzzle.maze.has_same_walls(entry.puzzle.maze, flip))
+  )
 }

@@ -22,8 +22,8 @@ test "the mazes are drawn again if two have the same walls" {
   set_time_limit(120s)
   plan = Plan { ..small, count: 13, last: 20, seed: 9 }
   var rng = random.new(plan.seed)
-  expect repeats_walls(draw_entries(plan, edit rng))
-  expect not repeats_walls(design(plan).entries)
+  expect has_exact_repeat(draw_entries(plan, edit rng))
+  expect not has_exact_repeat(design(plan).entries)
 }
 
 test "a rotated booklet has the same mazes, even if they had to be drawn again" {
@@ -31,4 +31,28 @@ test "a rotated booklet has the same mazes, even if they had to be drawn again" 
   plan = Plan { ..small, count: 13, last: 20, seed: 9 }
   expect design(Plan { ..plan, rotation: :quarter }).entries.map(entry => entry.puzzle)
     == design(plan).entries.map(entry => entry.puzzle.rotated(:quarter))
+}
+
+test "so does one that had a maze replaced" {
+  set_time_limit(120s)
+  plan = Plan { ..small, count: 3, first: 18, last: 20, seed: 21 }
+  expect design(Plan { ..plan, rotation: :three_quarters }).entries.map(entry => entry.puzzle)
+    == design(plan).entries.map(entry => entry.puzzle.rotated(:three_quarters))
+}
+
+test "each repeat is replaced by a maze of its length, and no later maze loses its place to one" {
+  set_time_limit(120s)
+  var rng = random.new(1)
+  first = entry_for(small, 0, 1)
+  upside_down = Entry { ..first, puzzle: first.puzzle.rotated(:half) }
+
+  // The last maze is the very one that would be tried first in place of the second.
+  last = entry_for(small, 1, draw_seed(edit rng))
+  var entries: List<Entry> = [first, upside_down, first, last]
+  rng = random.new(1)
+  replace_repeats(small, edit entries, edit rng)
+
+  expect entries[0] == first and entries[3] == last
+  expect entries[1..3].map(entry => entry.puzzle.key.size) == [11, 15]
+  for at, entry in entries { expect not repeats_any(entry, entries[..at]) }
 }

@@ -244,6 +244,13 @@ test "each maze in a booklet is what its footer makes, and keeps every rule" wit
     ("--seed 5 --count 8", 7, 7, "14 20 26 32 38 44 50 56"),
     ("--seed 1 --width 4 --height 4 --count 13", 4, 4, "8 9 10 11 12 13 14 15 16 17 18 19 20"),
     ("--seed 2 --width 6 --height 5 --count 4 --turns 9-37", 6, 5, "9 18 27 37"),
+    ("--seed 21 --width 4 --height 4 --count 3 --turns 18-20 --rotate 270", 4, 4, "18 19 20"),
+    (
+      "--seed 9 --width 4 --height 5 --count 17",
+      4,
+      5,
+      "9 10 11 12 13 14 15 16 17 18 19 20 21 22 23 24 25",
+    ),
   )
   with_tool(() => {
     var list = ""

@@ -157,18 +157,44 @@ pub fn Maze.is_pocket(self, square: Square) -> Bool {
 
 pub fn Maze.inner_wall_count(self) -> Int { @inner_walls.count(is_present => is_present) }
 
-// Compares the inner walls of two mazes of one size.
-pub fn Maze.has_same_walls(self, other: Maze) -> Bool {
-  claim result or walls_differ(self, other, :as_it_lies)
+// Compares the inner walls of two mazes of one size, once this one is flipped.
+pub fn Maze.has_same_walls(self, other: Maze, flip: Flip) -> Bool {
+  claim result or walls_differ(self, other, flip)
 
   for square in @squares() {
     for side in Direction.all {
       if @is_outer(Edge { square, side }) { continue }
-      if @has_wall(square, side) != other.has_wall(square, side) { return false }
+      image = @flipped(Edge { square, side }, flip)
+      if @has_wall(square, side) != other.has_wall(image.square, image.side) { return false }
     }
   }
 
   true
+}
+
+fn Maze.flipped(self, edge: Edge, flip: Flip) -> Edge {
+  require @contains(edge.square)
+  claim flips_onto(flip, self, edge, result)
+
+  var image = edge
+  if flip is :left_to_right | :half_turn {
+    image.square.column = @width - 1 - edge.square.column
+    if edge.side is :left | :right { image.side = opposite(edge.side) }
+  }
+
+  if flip is :top_to_bottom | :half_turn {
+    image.square.row = @height - 1 - edge.square.row
+    if edge.side is :up | :down { image.side = opposite(edge.side) }
+  }
+
+  image
+}
+
+table opposite(direction: Direction) -> Direction {
+  :left  => :right
+  :right => :left
+  :up    => :down
+  :down  => :up
 }
 
 // Whether every square can be walked to from the exit.

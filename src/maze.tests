@@ -1,3 +1,7 @@
+import ./board
+import ./chase { Position }
+import ./tabletop { Table }
+
 fn at(column: Coordinate, row: Coordinate) -> Square { Square { column, row } }
 
 fn walled_edges(maze: Maze) -> List<Edge> {
@@ -41,10 +45,34 @@ test "a pocket has three walls, and a fourth cuts it off" {
   expect not maze.is_pocket(corner) and not maze.is_connected()
 }
 
-test "one inner wall tells two mazes apart, but an exit doesn't" (edge: Edge) {
+test "one inner wall tells two mazes apart, but an exit doesn't" (edge: Edge, flip: Flip) {
   empty = Maze(max_side, max_side)
   var maze = copy empty
   if maze.is_outer(edge) { maze.move_exit(edge) } else { maze.set_wall(edge, true) }
-  expect maze.has_same_walls(empty) == maze.is_outer(edge)
-  expect empty.has_same_walls(maze) == maze.is_outer(edge)
+  expect maze.has_same_walls(empty, flip) == maze.is_outer(edge)
+  expect empty.has_same_walls(maze, flip) == maze.is_outer(edge)
+}
+
+fn with_one_wall(width: Side, height: Side, edge: Edge) -> (Maze, Table) {
+  var maze = Maze(width, height)
+  if not maze.is_outer(edge) { maze.set_wall(edge, true) }
+  coins = board.coins(Position { reader: at(0, 0), slime: at(1, 1) })
+  (maze, tabletop.table_in("{board.draw(maze).text()}{coins.text()}"))
+}
+
+test "walls match under some flip just when their pictures do, so a quarter turn doesn't count" {
+  (width, height) = each((4, 4), (4, 5), (5, 4), (5, 5))
+  mazes = Maze(width, height).squares().flat_map(square => {
+    [Direction.right, Direction.down].map(side => with_one_wall(width, height, Edge {
+      square,
+      side,
+    }))
+  })
+
+  for (maze, picture) in mazes {
+    for (other, other_picture) in mazes {
+      expect Flip.all.any(flip => maze.has_same_walls(other, flip))
+        == picture.looks_like(other_picture)
+    }
+  }
 }

@@ -54,7 +54,8 @@ done <<EOF
 EOF
 
 # A cover's footer still gives mazes with the same footers. The second booklet's first mazes
-# repeat their walls, and are drawn again.
+# repeat their walls, and are drawn again. The last two have flipped repeats replaced: three in
+# one, and two in the other, which is drawn again first.
 while read -r expected options; do
   actual=$("$PROGRAM" $options | grep -o '>slime [^<]*' | cksum | cut -d ' ' -f 1)
   if [ "$actual" != "$expected" ]; then
@@ -64,4 +65,6 @@ while read -r expected options; do
 done <<EOF
 3971102535 --seed 5 --width 7 --height 7 --count 8 --turns 14-56
 1983463163 --seed 9 --width 4 --height 4 --count 13 --turns 8-20
+358399762 --seed 48 --width 4 --height 4 --count 13 --turns 8-20
+57332733 --seed 33 --width 4 --height 4 --count 13 --turns 8-20
 EOF
