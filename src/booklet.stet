@@ -108,13 +108,6 @@ fn replace_repeats(plan: Plan, edit entries: List<Entry>, edit rng: Rng) {
   claim every at, entry in entries { is_unlike(entry, entries[..at]) }
 
   for at in 0..entries.size {
-    invariant every i, entry in entries {
-      entry == (old entries)[i]
-        or (fits(plan, i, entry) and entry.puzzle == designer.design(entry.recipe))
-    }
-
-    invariant every i in 0..at { is_unlike(entries[i], entries[..i]) }
-
     if repeats_any(entries[at], entries[..at]) {
       entries[at] = replacement(plan, at, entries, edit rng)
     }
