@@ -18,15 +18,14 @@ test "the page is the same whether it's printed or saved" with scenarios {
     printed = run_command("{small} --seed 3")
     expect printed.exit_code == 0 and printed.stdout.starts_with("<svg ")
     expect run_command("{small} --seed 3 -o maze.svg") == CommandResult {}
-    expect read_file("maze.svg") == printed.stdout
+    expect saved("maze.svg") == printed.stdout
   })
 }
 
 test "the command in the footer makes a random maze again" with scenarios {
   with_tool(() => {
     page = run_command("{small} --level easy").stdout
-    footer = page.cut_text(">slime ").1 else panic("the page has no footer")
-    expect run_command(footer.cut('<').0).stdout == page
+    expect run_command(footer_of(page)).stdout == page
     expect run_command("{small} --level easy").stdout != page
   })
 }
@@ -77,17 +76,16 @@ test "a key that can't be saved is reported, and the page is kept" with scenario
       stderr: "slime: \"missing/key.svg\": no such file or folder\n",
     }
 
-    expect read_file("maze.svg") == run_command("{small} --seed 3").stdout
+    expect saved("maze.svg") == run_command("{small} --seed 3").stdout
   })
 }
 
 test "the key is saved only on request, and can be made later from the seed" with scenarios {
   with_tool(() => {
     expect run_command("{small} --seed 3 -o maze.svg --key key.svg") == CommandResult {}
-    expect read_file("key.svg") is some(key) and key.contains("to safety")
-    expect read_file("maze.svg") is some(page) and not page.contains("to safety")
-    expect run_command("{small} --seed 3 -k later.svg").stdout == read_file("maze.svg")
-    expect read_file("later.svg") == read_file("key.svg")
+    expect saved("key.svg").contains("to safety") and not saved("maze.svg").contains("to safety")
+    expect run_command("{small} --seed 3 -k later.svg").stdout == saved("maze.svg")
+    expect saved("later.svg") == saved("key.svg")
   })
 }
 
@@ -98,7 +96,7 @@ test "the key never replaces the page" with scenarios {
       stderr: "slime: --key is the same file as the page, so the key wasn't saved\n",
     }
 
-    expect read_file("maze.svg") == run_command("{small} --seed 3").stdout
+    expect saved("maze.svg") == run_command("{small} --seed 3").stdout
   })
 }
 
@@ -126,7 +124,7 @@ fn check_pages(width: Int, height: Int, level: Level, seed: Int) {
   footer = ">slime --seed {seed} --width {width} --height {height} --level {level.name}<"
   with_tool(() => {
     page = run_command("{options} -k key.svg").stdout
-    key = read_file("key.svg") else panic("there's no key")
+    key = saved("key.svg")
     _ = check_maze(width, height, page, key)
     expect key.contains(footer) and page.contains(footer)
   })
@@ -153,8 +151,7 @@ test "a key takes as many sheets as it needs to be read on paper" with scenarios
   )
   with_tool(() => {
     expect run_command("{options} -o maze.svg -k key.svg") == CommandResult {}
-    page = read_file("maze.svg") else panic("there's no page")
-    key = read_file("key.svg") else panic("there's no key")
+    (page, key) = (saved("maze.svg"), saved("key.svg"))
     layout.check_key(key)
     ruler.check_readable(key)
     expect follow_key(tables_on(page)[0], key) == turns
@@ -162,22 +159,51 @@ test "a key takes as many sheets as it needs to be read on paper" with scenarios
   })
 }
 
-test "a key that's large enough on one sheet keeps its look" with scenarios {
+fn hash_of(name: Str) -> Text { codec.hex(sha256.sha256(saved(name))) }
+
+test "a key of one sheet has just its pinned bytes" with scenarios {
   with_tool(() => {
     expect run_command("--seed 2 -o maze.svg -k key.svg") == CommandResult {}
-    key = read_file("key.svg") else panic("there's no key")
-    expect codec.hex(sha256.sha256(key))
-      == "12911620ef09353cc1473111cb39ce7b27107cbaf373c4d6c7a66ccc6fee8b45"
+    expect hash_of("key.svg") == "12911620ef09353cc1473111cb39ce7b27107cbaf373c4d6c7a66ccc6fee8b45"
   })
 }
 
-test "so do a page and a key of several sheets" with scenarios {
+test "a maze's page and key have just their pinned bytes" with scenarios {
+  set_time_limit(120s)
+  (options, page_hash, key_hash) = each(
+    // This key has several sheets.
+    (
+      "--seed 1 --level hard",
+      "e8757abaaa9058681075a81d57d91b8807d99016932e0a58604c82ca1e111fbb",
+      "6bcc09026c66ebf080f55a9d498dc6f0e8115c1a09e1234bea1b95bb81795b83",
+    ),
+    // This maze is rotated, but needs no warning.
+    (
+      "--seed 1 --rotate 180",
+      "e57f47485cf50b1efc9062aa3fdbe5824f635a217933db39c44f11685f7a3dd5",
+      "ed3c239337df78a30c6de9dc494f8c9e1d4757287589e1abc73e46bd27e59cf5",
+    ),
+    // This is the footer of a maze that a booklet replaces, as a mirror image of another.
+    (
+      "--seed 932772701 --width 4 --height 4 --turns 20",
+      "eee84d2016adf196afe79233d74a96f03e340a3e7fe3aa6d2133ca7c6fe834a6",
+      "50c61712836be0f82b4efd41518e758b05cbd033457d90b932ff730fa14ca418",
+    ),
+  )
   with_tool(() => {
-    expect run_command("--seed 1 --level hard -o maze.svg -k key.svg") == CommandResult {}
-    expect codec.hex(sha256.sha256(saved("maze.svg")))
-      == "e8757abaaa9058681075a81d57d91b8807d99016932e0a58604c82ca1e111fbb"
-    expect codec.hex(sha256.sha256(saved("key.svg")))
-      == "6bcc09026c66ebf080f55a9d498dc6f0e8115c1a09e1234bea1b95bb81795b83"
+    expect run_command("{options} -o maze.svg -k key.svg") == CommandResult {}
+    expect hash_of("maze.svg") == page_hash and hash_of("key.svg") == key_hash
+  })
+}
+
+test "a booklet with two mazes a quarter turn apart keeps both, and has just its pinned bytes"
+    with scenarios {
+  set_time_limit(120s)
+  with_tool(() => {
+    options = "--seed 37 --width 4 --height 4 --count 8"
+    expect run_command("{options} -o book.svg -k keys.svg").exit_code == 0
+    expect hash_of("book.svg") == "e5b40df5eaa58618bd152b29c50d68910e4aef67dc584c23370122c145730c26"
+    expect hash_of("keys.svg") == "a3adba36d6bc17df3371c317012add9d970a6e91de943a559e3e443e2bb798b4"
   })
 }
 
@@ -188,7 +214,7 @@ test "a long key that can't be saved leaves the whole page" with scenarios {
     options = "--seed 1 --width 10 --height 10 --level hard"
     refused = run_command("{options} -o maze.svg -k {key}")
     expect refused.exit_code == exit_code and refused.stdout == "" and refused.stderr.contains(word)
-    expect read_file("maze.svg") == run_command(options).stdout
+    expect saved("maze.svg") == run_command(options).stdout
     expect read_file("missing/key.svg") is none
   })
 }
@@ -238,6 +264,24 @@ test "a refusal names the option and what's allowed, and nothing is made" with s
 
 fn footer_of(sheet: Str) -> Str { between(sheet, ">slime ", "<") }
 
+// Makes each of a booklet's mazes alone from its footer, and checks its rules, and that the booklet
+// and its keys have the same sheets. Returns the turns that each maze takes.
+fn check_each_maze(width: Int, height: Int, book: Str, keys: Str) -> List<Int> {
+  after_cover = sheets_in(book)[1..]
+  var pages_alone = List<Text>(), keys_alone = List<Text>(), turns = List<Int>()
+  for sheet in after_cover {
+    expect run_command("{footer_of(sheet)} -o maze.svg -k key.svg") == CommandResult {}
+    (page, key) = (saved("maze.svg"), saved("key.svg"))
+    turns.push(check_maze(width, height, page, key))
+    pages_alone.push(page)
+    keys_alone.push(key)
+  }
+
+  layout.check_booklet(book, pages_alone, covers: 1)
+  layout.check_booklet(keys, keys_alone, covers: 0)
+  turns
+}
+
 test "each maze in a booklet is what its footer makes, and keeps every rule" with scenarios {
   set_time_limit(120s)
   (options, width, height, lengths) = each(
@@ -257,18 +301,8 @@ test "each maze in a booklet is what its footer makes, and keeps every rule" wit
     for at, length in lengths.words().list() { list.add("Maze {at + 1}: {length} turns\n") }
     expect run_command("{options} -o book.svg -k keys.svg") == CommandResult { stdout: list }
 
-    (book, keys) = (saved("book.svg"), saved("keys.svg"))
-    var pages_alone = List<Text>(), keys_alone = List<Text>(), turns = List<Text>()
-    for sheet in sheets_in(book)[1..] {
-      expect run_command("{footer_of(sheet)} -o maze.svg -k key.svg") == CommandResult {}
-      turns.push("{check_maze(width, height, saved("maze.svg"), saved("key.svg"))}")
-      pages_alone.push(saved("maze.svg"))
-      keys_alone.push(saved("key.svg"))
-    }
-
-    expect turns.join(" ") == lengths
-    layout.check_booklet(book, pages_alone, covers: 1)
-    layout.check_booklet(keys, keys_alone, covers: 0)
+    book = saved("book.svg")
+    expect check_each_maze(width, height, book, saved("keys.svg")) == lengths.words().map(number)
 
     mazes = tables_on(book)
     for at, maze in mazes {
@@ -407,17 +441,7 @@ test "a rotated booklet has the same list, and each maze rotated" with scenarios
     expect sheets_in(book).map(sheet => "{footer_of(sheet)}")
       == sheets_in(upright).map(sheet => "{footer_of(sheet)} --rotate {degrees}")
     expect run_command(footer_of(book)).stdout == book
-
-    var pages_alone = List<Text>(), keys_alone = List<Text>()
-    for sheet in sheets_in(book)[1..] {
-      expect run_command("{footer_of(sheet)} -o maze.svg -k key.svg") == CommandResult {}
-      _ = check_maze(across, down, saved("maze.svg"), saved("key.svg"))
-      pages_alone.push(saved("maze.svg"))
-      keys_alone.push(saved("key.svg"))
-    }
-
-    layout.check_booklet(book, pages_alone, covers: 1)
-    layout.check_booklet(keys, keys_alone, covers: 0)
+    _ = check_each_maze(across, down, book, keys)
   })
 }
 
@@ -439,16 +463,6 @@ test "a maze on its side warns of the slime's habit, and each sheet of its key g
     key = saved("key.svg")
     expect sheets_in(key).map(sheet => words_on(sheet).count("The slime goes up or down first."))
       == [1, 1]
-  })
-}
-
-test "a sheet that needs no warning is the file that it always was" with scenarios {
-  with_tool(() => {
-    expect run_command("--seed 1 --rotate 180 -o maze.svg -k key.svg") == CommandResult {}
-    expect codec.hex(sha256.sha256(saved("maze.svg")))
-      == "e57f47485cf50b1efc9062aa3fdbe5824f635a217933db39c44f11685f7a3dd5"
-    expect codec.hex(sha256.sha256(saved("key.svg")))
-      == "ed3c239337df78a30c6de9dc494f8c9e1d4757287589e1abc73e46bd27e59cf5"
   })
 }
 
@@ -487,27 +501,5 @@ test "a booklet's mirrored maze is replaced, and the others keep their places" w
     for at, seed in old_seeds.words().list() {
       expect footer_of(sheets[at]).starts_with("--seed {seed} ") == (at != repeat)
     }
-  })
-}
-
-test "mazes a quarter turn apart stay, and a replaced sheet's footer still makes it"
-    with scenarios {
-  set_time_limit(120s)
-  (options, page_hash, key_hash) = each(
-    (
-      "--seed 37 --width 4 --height 4 --count 8",
-      "e5b40df5eaa58618bd152b29c50d68910e4aef67dc584c23370122c145730c26",
-      "a3adba36d6bc17df3371c317012add9d970a6e91de943a559e3e443e2bb798b4",
-    ),
-    (
-      "--seed 932772701 --width 4 --height 4 --turns 20",
-      "eee84d2016adf196afe79233d74a96f03e340a3e7fe3aa6d2133ca7c6fe834a6",
-      "50c61712836be0f82b4efd41518e758b05cbd033457d90b932ff730fa14ca418",
-    ),
-  )
-  with_tool(() => {
-    expect run_command("{options} -o page.svg -k key.svg").exit_code == 0
-    expect codec.hex(sha256.sha256(saved("page.svg"))) == page_hash
-    expect codec.hex(sha256.sha256(saved("key.svg"))) == key_hash
   })
 }
