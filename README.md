@@ -157,7 +157,7 @@ accepted.
 - **The printed rules.** They have to match, word for word, the ones that the model was written
   from. That those words mean what the model and `follows_habit` do was checked by eye.
 - **That a footer gives the same maze again,** for 50 seeds at every level, width and height. They
-  are in src/known_mazes.txt and test/known_seeds.sh. NOTES.md tells of the few seeds that changed.
+  are in src/command/known_mazes.txt and test/known_seeds.sh. NOTES.md tells of the few seeds that changed.
   That script also has seven mazes of chosen lengths, and four booklets.
 - That a good maze is accepted. The model gives the same verdict on 4,000 random ones, with
   either habit.

@@ -33,7 +33,7 @@ test "a rotated booklet has the same mazes, even if they had to be drawn again" 
     == design(plan).entries.map(entry => entry.puzzle.rotated(:quarter))
 }
 
-test "so does one that had a maze replaced" {
+test "a rotated booklet has the same mazes, even if one had to be replaced" {
   set_time_limit(120s)
   plan = Plan { ..small, count: 3, first: 18, last: 20, seed: 21 }
   expect design(Plan { ..plan, rotation: :three_quarters }).entries.map(entry => entry.puzzle)

@@ -95,7 +95,7 @@ test "any key can be read on paper, and has each turn once" (
   check_made_up_key(width, height, [first] + rest, seed, rotation)
 }
 
-test "so can the keys with the tallest panels and the longest footer, at every size" {
+test "a key with the tallest panels and the longest footer can be read, at every size" {
   set_time_limit(120s)
   sizes = List.filled(each(1..=9), StageSize(7))
   check_made_up_key(each(4..=10), each(4..=10), sizes, u64.max_value(), :three_quarters)
