@@ -105,3 +105,24 @@ test "a booklet with two mazes a quarter turn apart keeps both, and has just its
     expect hash_of("keys.svg") == "a3adba36d6bc17df3371c317012add9d970a6e91de943a559e3e443e2bb798b4"
   })
 }
+
+test "a booklet of tall mazes has just its pinned list and bytes" with scenarios {
+  set_time_limit(120s)
+  list =
+    "Maze 1: 14 turns\nMaze 2: 23 turns\nMaze 3: 32 turns\nMaze 4: 41 turns\nMaze 5: 50 turns\n"
+  with_tool(() => {
+    expect run_command("--seed 4 --width 4 --height 10 --count 5 -o book.svg")
+      == CommandResult { stdout: list }
+    expect hash_of("book.svg") == "835642679952c908ed07929310398b15b7ed27d3e523f5a771d13a030388e4e9"
+  })
+}
+
+test "a booklet on its side, with its warnings, has just its pinned list and bytes" with scenarios {
+  options = "--seed 18446744073709551615 --width 5 --height 4 --count 3 --turns 8-25 --rotate 90"
+  with_tool(() => {
+    expect run_command("{options} -o book.svg -k keys.svg")
+      == CommandResult { stdout: "Maze 1: 8 turns\nMaze 2: 16 turns\nMaze 3: 25 turns\n" }
+    expect hash_of("book.svg") == "94bf53899c8f498f57067455d20d8534cbf6ba87f0494fe5cbfade5725709fc7"
+    expect hash_of("keys.svg") == "3e4eb6c1224b384a69f1f5394ee5ed78a8ec64b721604188378ca01d20af703f"
+  })
+}

@@ -90,9 +90,11 @@ test "keys that can't be saved leave the whole booklet, and no list" with scenar
     ("./book.svg", 2, "--key is the same file as the page, so the key wasn't saved"),
     ("missing/keys.svg", 1, "\"missing/keys.svg\": no such file or folder"),
   )
+  options = each("--seed 5 --count 2", "--seed 4 --width 4 --height 4 --count 2")
   with_tool(() => {
-    expect run_command("--seed 5 --count 2 -o book.svg -k {key}")
+    expect run_command("{options} -o book.svg -k {key}")
       == CommandResult { exit_code, stderr: "slime: {message}\n" }
-    expect saved("book.svg") == run_command("--seed 5 --count 2").stdout
+    expect saved("book.svg") == run_command(options).stdout
+    expect read_file("missing/keys.svg") is none
   })
 }
