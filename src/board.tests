@@ -1,12 +1,12 @@
+import ./drawn { drawn }
 import ./maze { Side }
 import ./random_maze { random_maze }
-import ./tabletop
 
 test "a drawing has a maze's walls and no others" (width: Side, height: Side, seed: u64) {
   (maze, start) = random_maze(width, height, seed)
-  drawn = tabletop.table_in("{draw(maze).text()}{coins(start).text()}")
-  expect drawn.size == (100 * width, 100 * height)
-  expect drawn.you == spot_of(start.reader) and drawn.slime == spot_of(start.slime)
+  table = drawn(maze, start)
+  expect table.size == (100 * width, 100 * height)
+  expect table.you == spot_of(start.reader) and table.slime == spot_of(start.slime)
 
   var wall_middles = Set<(Int, Int)>()
   for square in maze.squares() {
@@ -21,7 +21,7 @@ test "a drawing has a maze's walls and no others" (width: Side, height: Side, se
     }
   }
 
-  expect drawn.wall_middles == wall_middles
+  expect table.wall_middles == wall_middles
 }
 
 fn spot_of(square: Square) -> (Int, Int) { (100 * square.column + 50, 100 * square.row + 50) }

@@ -1,5 +1,5 @@
-import ./board
 import ./chase { Position }
+import ./drawn { drawn }
 import ./tabletop { Table }
 
 fn at(column: Coordinate, row: Coordinate) -> Square { Square { column, row } }
@@ -56,8 +56,7 @@ test "one inner wall tells two mazes apart, but an exit doesn't" (edge: Edge, fl
 fn with_one_wall(width: Side, height: Side, edge: Edge) -> (Maze, Table) {
   var maze = Maze(width, height)
   if not maze.is_outer(edge) { maze.set_wall(edge, true) }
-  coins = board.coins(Position { reader: at(0, 0), slime: at(1, 1) })
-  (maze, tabletop.table_in("{board.draw(maze).text()}{coins.text()}"))
+  (maze, drawn(maze, Position { reader: at(0, 0), slime: at(1, 1) }))
 }
 
 test "walls match under some flip just when their pictures do, so a quarter turn doesn't count" {

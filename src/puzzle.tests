@@ -1,4 +1,4 @@
-import ./board
+import ./drawn { drawn }
 import ./maze { Axis }
 import ./random_maze { random_maze }
 import ./sketch { hopeless, moves_of, one_lure, sketch }
@@ -122,11 +122,10 @@ test "the tabletop model gives the same verdict on thousands of random mazes" {
   var verdicts = List<Verdict>()
   for seed in 0..4000 {
     (maze, start) = random_maze(4 + seed % 3, 4 + seed % 2, u64(seed), preferred)
-    picture = "{board.draw(maze).text()}{board.coins(start).text()}"
-    drawn = Table { ..tabletop.table_in(picture), is_up_or_down_first: preferred is :up_or_down }
+    table = drawn(maze, start)
     verdict = verdict_on(maze, start)
-    expect (seed, verdict) == (seed, models_verdict(drawn))
-    expect (seed, maze.is_connected()) == (seed, drawn.is_connected())
+    expect (seed, verdict) == (seed, models_verdict(table))
+    expect (seed, maze.is_connected()) == (seed, table.is_connected())
     verdicts.push(verdict)
   }
 

@@ -1,18 +1,12 @@
-import ./board
+import ./drawn { drawn }
 import ./maze { Side }
 import ./random_maze { random_maze }
 import ./sketch { one_lure, one_lure_on_its_side, sketch }
-import ./tabletop { Table }
 
 test "a quarter turn is clockwise, and makes the slime prefer up or down" {
   (maze, start) = sketch(one_lure)
   expect (Rotation.quarter.maze(maze), Rotation.quarter.position(maze, start))
     == sketch(one_lure_on_its_side, :up_or_down)
-}
-
-fn drawn(maze: Maze, start: Position) -> Table {
-  picture = "{board.draw(maze).text()}{board.coins(start).text()}"
-  Table { ..tabletop.table_in(picture), is_up_or_down_first: maze.preferred is :up_or_down }
 }
 
 test "a rotated maze looks as it would if its sheet were turned" (
