@@ -1,6 +1,6 @@
 import ./booklet { Plan }
 import ./layout
-import ./tabletop { sheets_in, words_on }
+import ./svg { sheets_in, words_on }
 
 fn short_booklet() -> Booklet {
   booklet.design(Plan { width: 4, height: 4, count: 3, first: 8, last: 20, seed: 9 })

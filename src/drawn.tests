@@ -3,7 +3,8 @@
 import ./board
 import ./chase { Position }
 import ./maze { Maze }
-import ./tabletop { Table, table_in }
+import ./maze_reader { table_in }
+import ./tabletop { Table }
 
 // The picture alone has no rules beside it, so the habit comes from the maze.
 pub fn drawn(maze: Maze, start: Position) -> Table {

@@ -5,7 +5,8 @@ import ./random_maze { random_maze }
 import ./rotation { Rotation }
 import ./ruler
 import ./sketch { one_lure, sketch }
-import ./tabletop { sheets_in, words_on }
+import ./svg { pictures_in, sheets_in, words_on }
+import ./tabletop
 
 test "the key words each turn of both coins" {
   (maze, start) = sketch(one_lure)
@@ -113,7 +114,7 @@ test "either habit's key has the same maps on the same sheets, at the same size"
   maps_by_habit = Axis.all.map(preferred => {
     maze = random_maze(width, height, seed, preferred).0
     key = paper.file(title, draw_stages(maze, made_up_stages(maze, [first] + rest), recipe))
-    counts = sheets_in(key).map(sheet => sheet.count("<svg x="))
+    counts = sheets_in(key).map(sheet => pictures_in(sheet).size)
     (counts, ruler.pictures_on(key).map(picture => picture.scale))
   })
 

@@ -1,5 +1,7 @@
 // Follows a key as a reader would. Like the tabletop model, it calls none of the program's code.
-import ./tabletop { Spot, Table, attribute, between, number, sheets_in, spot_at, tables_on }
+import ./maze_reader { spot_at, tables_on }
+import ./svg { Panel, after_each, between, int_attribute, number, panels_on, sheets_in, words_in }
+import ./tabletop { Spot, Table }
 
 // What a map shows of one coin.
 data Trail { route: List<Spot> = [], numbers: List<(Int, Spot)> = [] }
@@ -30,9 +32,7 @@ pub fn follow_key(page: Table, key: Str) -> Int {
   turns
 }
 
-fn panels_in(key: Str) -> List<Str> {
-  sheets_in(key).flat_map(sheet => copy sheet.split_text("<svg x=").list()[2..])
-}
+fn panels_in(key: Str) -> List<Panel> { sheets_in(key).flat_map(sheet => panels_on(sheet)) }
 
 // Returns all of a key's lines of turns, in order.
 pub fn lines_in(key: Str) -> List<List<Text>> { panels_in(key).flat_map(panel => lines_on(panel)) }
@@ -83,20 +83,20 @@ fn Trail.add(edit self, turn: Int, steps: [Spot]) {
 }
 
 // Returns the turn's number and the words for both coins, from each line under a map.
-fn lines_on(panel: Str) -> List<List<Text>> {
-  rows = panel.split_text("<g class='turn'").list()[2..].map(row => row.cut_text("</g>").0)
-  rows.map(row => row.split_text("<text").list()[1..].map(cell => "{between(cell, ">", "<")}"))
+fn lines_on(panel: Panel) -> List<List<Text>> {
+  below_heading = panel.rows()[1..]
+  below_heading.map(row => after_each(row, "<text").map(cell => "{words_in(cell)}"))
 }
 
 // Names each square by the one label that's in line with its column, and the one by its row.
-fn names_on(panel: Str, maze: Table) -> Map<Spot, Text> {
-  labels = panel.split('<').filter(element => element.starts_with("text class='label'"))
+fn names_on(panel: Panel, maze: Table) -> Map<Spot, Text> {
+  labels = panel.drawing.split('<').filter(element => element.starts_with("text class='label'"))
   var names = Map<Spot, Text>()
   for x in 50..maze.size.0 by 100 {
     for y in 50..maze.size.1 by 100 {
       [column] = labels.filter(label => place_of(label).0 == x) else panic("a column needs a label")
       [row] = labels.filter(label => place_of(label).1 == y) else panic("a row needs a label")
-      names[(x, y)] = "{content(column)}{content(row)}"
+      names[(x, y)] = "{words_in(column)}{words_in(row)}"
       expect names[(x, y)] == "{"ABCDEFGHIJ".char_list()[x / 100]}{y / 100 + 1}"
     }
   }
@@ -104,9 +104,9 @@ fn names_on(panel: Str, maze: Table) -> Map<Spot, Text> {
   names
 }
 
-fn marks_on(panel: Str) -> Marks {
+fn marks_on(panel: Panel) -> Marks {
   var marks = Marks {}, is_yours = false, circle: Spot? = none
-  for element in panel.split('<') {
+  for element in panel.drawing.split('<') {
     if element.starts_with("g class='for-") { is_yours = element.contains("for-reader") }
     if element.starts_with("rect class='floor trap'") { marks.tinted.add(place_of(element)) }
 
@@ -117,16 +117,16 @@ fn marks_on(panel: Str) -> Marks {
         trail.route.push(spot_at(x, y))
       }
     } else if element.starts_with("circle class='stop'") {
-      circle = spot_at(attribute(element, "cx"), attribute(element, "cy"))
+      circle = spot_at(int_attribute(element, "cx"), int_attribute(element, "cy"))
     } else if element.starts_with("text class='stop-number'") {
       expect circle == place_of(element)
-      trail.numbers.push((number(content(element)), place_of(element)))
+      trail.numbers.push((number(words_in(element)), place_of(element)))
     }
   }
 
   marks
 }
 
-fn place_of(element: Str) -> Spot { spot_at(attribute(element, "x"), attribute(element, "y")) }
-
-fn content(element: Str) -> Str { between(element, ">", "<") }
+fn place_of(element: Str) -> Spot {
+  spot_at(int_attribute(element, "x"), int_attribute(element, "y"))
+}

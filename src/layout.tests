@@ -1,6 +1,8 @@
 // Checks that what's drawn on a page can be seen there. It calls none of the program's code.
+import ./maze_reader { spot_at, table_in, tables_on }
 import ./ruler
-import ./tabletop { Table, between, number, sheets_in, spot_at, table_in, tables_on, words_on }
+import ./svg { Panel, after_each, between, int_attribute, number, numbers_in, sheets_in, words_on }
+import ./tabletop { Table }
 
 data Area { x: Int, y: Int, width: Int, height: Int }
 
@@ -9,8 +11,6 @@ fn Area.holds(self, x: Int, y: Int) -> Bool { @x <= x <= @x + @width and @y <= y
 fn Area.comes_before(self, next: Area) -> Bool {
   @y + @height <= next.y or (@y == next.y and @x + @width <= next.x)
 }
-
-fn numbers_in(text: Str) -> List<Int> { text.words().map(number) }
 
 // Returns the part of a picture that shows.
 fn view_of(picture: Str) -> Area {
@@ -21,7 +21,7 @@ fn view_of(picture: Str) -> Area {
 // A browser shows an error in place of a file whose elements aren't properly nested.
 fn check_nesting(page: Str) {
   var open = List<Text>()
-  for element in page.split('<').list()[1..] {
+  for element in after_each(page, "<") {
     (tag, some(_)) = element.cut('>') else panic("a tag isn't finished")
     if tag.strip_prefix("/") is some(name) {
       expect open.pop() == name
@@ -36,7 +36,7 @@ fn check_nesting(page: Str) {
 // Without its style, a wall or a route is invisible, and a floor is black.
 fn check_styles(page: Str) {
   style = between(page, "<style>", "</style>")
-  for rest in page.split_text("class='").list()[1..] {
+  for rest in after_each(page, "class='") {
     for class in rest.cut('\'').0.words() {
       expect class.ends_with("-coin") or style.contains(".{class} ")
     }
@@ -65,7 +65,7 @@ fn check_view(picture: Str, maze: Table) {
   expect view.holds(0, 0) and view.holds(maze.size.0, maze.size.1)
   for element in picture.cut_text("</svg>").0.split('<') {
     if element.starts_with("text") {
-      expect view.holds(tabletop.attribute(element, "x"), tabletop.attribute(element, "y"))
+      expect view.holds(int_attribute(element, "x"), int_attribute(element, "y"))
     }
   }
 }
@@ -82,18 +82,17 @@ fn check_arrow(picture: Str, maze: Table) {
   expect maze.go(inside, dx, dy) == outside
 }
 
-// Returns the room that a panel's map and lines take. `before` ends with the tag that places it.
-fn area_of(before: Str, panel: Str) -> Area {
-  [x, y] = numbers_in(before.cut_last('(').1?.cut(')').0 else panic("a panel has no place"))
-    else panic("a place has two numbers")
-  var bottom = number(between(panel, "height=\"", "\""))
-  for line in panel.split_text("<g class='turn'").list()[1..] {
-    baseline = numbers_in(between(line, "translate(", ")"))[1]
+// Returns the room that a panel's map and lines take.
+fn area_of(panel: Panel) -> Area {
+  var bottom = number(between(panel.drawing, "height=\"", "\""))
+  for row in panel.rows() {
+    baseline = numbers_in(between(row, "translate(", ")"))[1]
     expect baseline >= bottom + 30  // That's the size of the type.
     bottom = baseline
   }
 
-  Area { x, y, width: number(between(panel, "width=\"", "\"")), height: bottom }
+  width = number(between(panel.drawing, "width=\"", "\""))
+  Area { x: panel.x, y: panel.y, width, height: bottom }
 }
 
 pub fn check_page(page: Str) {
@@ -101,7 +100,7 @@ pub fn check_page(page: Str) {
   check_styles(page)
   check_paper(page)
   expect sheets_in(page).size == 1
-  picture = page.split_text("<svg x=").list()[1]
+  picture = svg.maze_picture(page)
   check_view(picture, table_in(picture))
   check_arrow(picture, table_in(picture))
   check_warning(page)
@@ -135,7 +134,7 @@ pub fn check_key(key: Str) {
   check_styles(key)
   check_paper(key)
   sheets = sheets_in(key)
-  footer = between(key, ">slime ", "<")
+  footer = svg.footer_of(key)
   for at, sheet in sheets {
     which = if sheets.size == 1 { "" } else { " Sheet {at + 1} of {sheets.size}" }
     expect words_on(sheet).starts_with("Outwit the Slime: the key ")
@@ -196,16 +195,16 @@ fn drawing_on(sheet: Str) -> Text {
 
 // The panels show in full, and go from left to right and then down, without overlapping.
 fn check_panels(sheet: Str, is_last: Bool) {
-  pictures = sheet.split_text("<svg x=").list()
-  expect pictures[2..].size >= if is_last { 1 } else { 4 }
-  view = view_of(pictures[1])
+  panels = svg.panels_on(sheet)
+  expect panels.size >= if is_last { 1 } else { 4 }
+  view = view_of(svg.panels_picture(sheet))
   var earlier = List<Area>()
-  for at in 2..pictures.size {
-    panel = pictures[at]
-    check_view(panel, table_in(panel))
-    if not is_last or at < pictures.size - 1 { check_arrow(panel, table_in(panel)) }
+  for at, panel in panels {
+    maze = table_in(panel.drawing)
+    check_view(panel.drawing, maze)
+    if not is_last or at < panels.size - 1 { check_arrow(panel.drawing, maze) }
 
-    area = area_of(pictures[at - 1], panel)
+    area = area_of(panel)
     expect view.holds(area.x, area.y) and view.holds(area.x + area.width, area.y + area.height)
     expect earlier.all(other => other.comes_before(area))
     earlier.push(area)

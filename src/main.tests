@@ -2,8 +2,9 @@
 import server/scenarios { CommandResult, read_file, run_command }
 import ./key_reader { follow_key }
 import ./layout
+import ./maze_reader { tables_on }
 import ./ruler
-import ./tabletop { between, sheets_in, tables_on }
+import ./svg { footer_of, sheets_in }
 
 pub const small = "--width 4 --height 5"
 
@@ -29,8 +30,6 @@ pub fn check_maze(width: Int, height: Int, page: Str, key: Str) -> Int {
   expect not maze.can_win(Int.max_value(), may_lure: false)
   turns
 }
-
-pub fn footer_of(sheet: Str) -> Str { between(sheet, ">slime ", "<") }
 
 // Makes each of a booklet's mazes alone from its footer, and checks its rules, and that the booklet
 // and its keys have the same sheets. Returns the turns that each maze takes.

@@ -1,10 +1,12 @@
 import ./layout
 import ./maze { Side }
+import ./maze_reader { tables_on }
 import ./random_maze { random_maze }
 import ./rotation { Rotation }
 import ./ruler
 import ./sketch { one_lure, one_lure_on_its_side, sketch }
-import ./tabletop { tables_on, words_on }
+import ./svg { words_on }
+import ./tabletop
 
 fn page(preferred: Axis) -> Text {
   drawing = if preferred is :sideways { one_lure } else { one_lure_on_its_side }
@@ -46,7 +48,7 @@ test "the page says just what the tabletop model plays by, and nothing else" {
 test "the walls and coins in each rule's picture call for the step that it shows" {
   (preferred, first, second) =
     each((Axis.sideways, (150, 50), (50, 150)), (Axis.up_or_down, (50, 150), (150, 50)))
-  pictures = tables_on(page(preferred), min_squares: 4)[1..]
+  pictures = tables_on(page(preferred), min_squares: 4)[1..]  // The first is the maze.
   expect pictures.all(picture => picture.slime == (50, 50) and picture.you == (150, 150))
   expect pictures.map(picture => picture.chase(picture.slime, picture.you))
     == [first, second, (50, 50)]

@@ -1,5 +1,5 @@
 // Measures the type on a page that's printed at full size. It calls none of the program's code.
-import ./tabletop { between }
+import ./svg { attribute, between }
 
 // Lengths are in millimeters, from the top left corner of the file.
 pub data Bounds { left: F64, top: F64, right: F64, bottom: F64 }
@@ -148,10 +148,6 @@ fn width_of(letter: Char) -> F64 {
     'A'..='Z' | 'm' | 'w' => 0.8
     else => 0.56
   }
-}
-
-fn attribute(tag: Str, name: Str, otherwise: Str = "") -> Str {
-  tag.cut_text(" {name}='").1?.cut('\'').0 else otherwise
 }
 
 fn length(text: Str) -> F64 {

@@ -1,5 +1,6 @@
-// A model of someone who plays on the printed page. It knows only the SVG and the rules' words, and
-// calls none of the program's code. A spot is the middle of a square, which is 100 units wide.
+// A model of someone who plays on the printed page. It knows only the rules' words and what
+// maze_reader.tests sees there, and calls none of the program's code. A spot is the middle of a
+// square, which is 100 units wide.
 
 pub type Spot = (Int, Int)
 
@@ -46,78 +47,6 @@ pub const warning = "Watch out: this slime goes up or down first!"
 pub const reminder = "The slime goes up or down first."
 
 pub const moves = [("left", -1, 0), ("right", 1, 0), ("up", 0, -1), ("down", 0, 1), ("pause", 0, 0)]
-
-pub fn between(text: Str, before: Str, after: Str) -> Str {
-  (text.cut_text(before).1 else panic("the page lacks {before}")).cut_text(after).0
-}
-
-pub fn number(text: Str) -> Int { text.to_int() else panic("{text} isn't a number") }
-
-pub fn attribute(element: Str, name: Str) -> Int { number(between(element, " {name}='", "'")) }
-
-// Returns the square that a point is in, which may be outside the maze.
-pub fn spot_at(x: Int, y: Int) -> Spot {
-  (x.floor_div(100) * 100 + 50, y.floor_div(100) * 100 + 50)
-}
-
-// Returns the square that a coin is drawn in.
-fn coin(picture: Str, class: Str) -> Spot {
-  place = between(picture, "class='{class}' transform='translate(", ")").words().map(number)
-  spot_at(place[0], place[1])
-}
-
-// Returns all that's written on a page, in order, wherever its lines are broken.
-pub fn words_on(page: Str) -> Text {
-  page.split_text("<text").list()[1..].map(element => between(element, ">", "<")).join(" ")
-}
-
-// Returns each sheet in a file, in order. A sheet begins with its white background.
-pub fn sheets_in(file: Str) -> List<Str> { copy file.split_text("<rect width=").list()[1..] }
-
-// Returns each picture of a maze on a page, in order. One of the rules' pictures has four squares.
-pub fn tables_on(page: Str, min_squares: Int = 16) -> List<Table> {
-  var tables = List<Table>()
-  for sheet in sheets_in(page) {
-    words = words_on(sheet)
-    is_up_or_down_first =
-      words.contains(rules(is_up_or_down_first: true)) or words.contains(reminder)
-    for picture in sheet.split_text("<svg x=") {
-      if picture.count("class='floor") >= min_squares {
-        tables.push(Table { ..table_in(picture), is_up_or_down_first })
-      }
-    }
-  }
-
-  tables
-}
-
-pub fn table_in(picture: Str) -> Table {
-  var size = (0, 0), wall_middles = Set<Spot>()
-  for element in picture.split('<') {
-    if element.starts_with("rect class='floor") {
-      size = (attribute(element, "x") + 100, attribute(element, "y") + 100)
-    } else if element.starts_with("line class='wall'") {
-      wall_middles.add(middle_of_wall(element))
-    }
-  }
-
-  Table {
-    size,
-    wall_middles,
-    you: coin(picture, "reader-coin"),
-    slime: coin(picture, "slime-coin"),
-  }
-}
-
-// A wall has to run from one corner of a square to the next, or a reader couldn't tell what it
-// blocks.
-fn middle_of_wall(line: Str) -> Spot {
-  [x1, y1, x2, y2] =
-    ["x1", "y1", "x2", "y2"].map(name => attribute(line, name)) else panic("a line has two ends")
-  expect [x1, y1, x2, y2].all(place => place % 100 == 0)
-  expect (x2 - x1).abs() + (y2 - y1).abs() == 100
-  ((x1 + x2) / 2, (y1 + y2) / 2)
-}
 
 // Draws the maze as text, in the form that src/sketch.tests reads.
 pub fn Table.sketch(self) -> Text {

@@ -1,7 +1,8 @@
 // A booklet and its keys, as the command makes them.
 import server/scenarios { CommandResult, run_command }
-import ../main { check_each_maze, footer_of, saved, small, with_tool }
-import ../tabletop { number, tables_on }
+import ../main { check_each_maze, saved, small, with_tool }
+import ../maze_reader { tables_on }
+import ../svg { footer_of, numbers_in }
 
 test "each maze in a booklet is what its footer makes, and keeps every rule" with scenarios {
   set_time_limit(120s)
@@ -23,7 +24,7 @@ test "each maze in a booklet is what its footer makes, and keeps every rule" wit
     expect run_command("{options} -o book.svg -k keys.svg") == CommandResult { stdout: list }
 
     book = saved("book.svg")
-    expect check_each_maze(width, height, book, saved("keys.svg")) == lengths.words().map(number)
+    expect check_each_maze(width, height, book, saved("keys.svg")) == numbers_in(lengths)
 
     mazes = tables_on(book)
     for at, maze in mazes {

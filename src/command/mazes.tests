@@ -3,9 +3,10 @@ import server/scenarios { CommandResult, run_command }
 import ../designer { Level }
 import ../key_reader { follow_key }
 import ../layout
-import ../main { check_maze, footer_of, saved, small, with_tool }
+import ../main { check_maze, saved, small, with_tool }
+import ../maze_reader { tables_on }
 import ../ruler
-import ../tabletop { sheets_in, tables_on }
+import ../svg { footer_of, sheets_in }
 
 test "a maze is 7 by 7 and of medium length, unless the options say otherwise" with scenarios {
   with_tool(() => {

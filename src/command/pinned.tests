@@ -4,8 +4,9 @@
 import codec
 import sha256
 import server/scenarios { CommandResult, run_command }
-import ../main { footer_of, saved, with_tool }
-import ../tabletop { sheets_in, tables_on }
+import ../main { saved, with_tool }
+import ../maze_reader { tables_on }
+import ../svg { footer_of, sheets_in }
 
 const known_mazes: Str = embed "known_mazes.txt"
 

@@ -1,8 +1,10 @@
 // What --rotate does to a maze, a booklet and their keys.
 import server/scenarios { CommandResult, run_command }
 import ../key_reader { lines_in }
-import ../main { check_each_maze, check_maze, footer_of, saved, small, with_tool }
-import ../tabletop { Spot, number, sheets_in, tables_on, words_on }
+import ../main { check_each_maze, check_maze, saved, small, with_tool }
+import ../maze_reader { tables_on }
+import ../svg { footer_of, number, sheets_in, words_on }
+import ../tabletop { Spot }
 
 test "a rotation of 0 changes nothing" with scenarios {
   options = each("--seed 2 --width 6 --height 5 --turns 12", "{small} --seed 1 --count 2")
