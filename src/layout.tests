@@ -146,13 +146,15 @@ pub fn check_key(key: Str) {
   check_clear_of_maps(key)
 }
 
-// The legend, the reminder and the footer, which all name the slime, stay out of the maps' room.
+// Whatever is written around the maps, from the title to the footer, stays out of their room.
 fn check_clear_of_maps(key: Str) {
   pictures = ruler.pictures_on(key)
-  for writing in ruler.writing_on(key) {
-    if writing.words.contains("slime") {
-      expect not pictures.any(picture => picture.frame.overlaps(writing.bounds))
-    }
+  around_maps = ruler.writing_on(key).filter(writing => not writing.is_in_picture)
+
+  // Each sheet has at least its title, its subtitle, the legend and the footer.
+  expect around_maps.size >= 4 * sheets_in(key).size
+  for writing in around_maps {
+    expect not pictures.any(picture => picture.frame.overlaps(writing.bounds))
   }
 }
 

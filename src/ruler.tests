@@ -5,14 +5,27 @@ import ./svg { attribute, between }
 pub data Bounds { left: F64, top: F64, right: F64, bottom: F64 }
 
 // One piece of text. A line of turns is made of three.
-pub data Writing { words: Text, points: F64, is_bold: Bool, is_in_turn: Bool, bounds: Bounds }
+pub data Writing {
+  words: Text,
+  points: F64,
+  is_bold: Bool,
+  is_in_picture: Bool,
+  is_in_turn: Bool,
+  bounds: Bounds,
+}
 
 // A picture can't draw outside its frame. `scale` is the millimeters in one of its units.
 pub data Picture { frame: Bounds, scale: F64 }
 
 // What an element takes from those around it. `x` and `y` are its origin, and `scale` is the
 // millimeters in one of its units.
-data Pen { x: F64 = 0.0, y: F64 = 0.0, scale: F64 = 1.0, is_in_turn: Bool = false }
+data Pen {
+  x: F64 = 0.0,
+  y: F64 = 0.0,
+  scale: F64 = 1.0,
+  is_in_picture: Bool = false,
+  is_in_turn: Bool = false,
+}
 
 const mm_per_point = 25.4 / 72.0
 const sheet_width = 210.0
@@ -34,11 +47,14 @@ pub fn writing_on(page: Str) -> List<Writing> {
 pub fn pictures_on(page: Str) -> List<Picture> {
   var found = List<Picture>()
   for_each_element(page, (pen, tag, _) => {
-    if tag.starts_with("svg x=") { found.push(pen.picture(tag)) }
+    if is_picture(tag) { found.push(pen.picture(tag)) }
   })
 
   found
 }
+
+// The whole file is an svg element too, but it has no place of its own.
+fn is_picture(tag: Str) -> Bool { tag.starts_with("svg x=") }
 
 // Gives `visit` the pen that an element is drawn with, its tag, and the words after that.
 fn for_each_element(page: Str, visit: fn(Pen, Str, Str)) {
@@ -97,7 +113,7 @@ fn Pen.in_picture(self, tag: Str) -> Pen {
   zoom = min(width / view_width, height / view_height)
   x = length(attribute(tag, "x", "0")) + width / 2.0 - zoom * (view_x + view_width / 2.0)
   y = length(attribute(tag, "y", "0")) + height / 2.0 - zoom * (view_y + view_height / 2.0)
-  @moved(x, y, zoom)
+  Pen { ..@moved(x, y, zoom), is_in_picture: @is_in_picture or is_picture(tag) }
 }
 
 fn Pen.picture(self, tag: Str) -> Picture {
@@ -138,7 +154,8 @@ fn Pen.write(self, tag: Str, words: Str, style: Str) -> Writing {
   (top, bottom) = (anchor.y - 0.75 * size, anchor.y + 0.21 * size)
   bounds = Bounds { left, top, right: left + width, bottom }
   is_bold = rules.contains("font-weight: bold") or attribute(tag, "font-weight") == "bold"
-  Writing { words, points: size / mm_per_point, is_bold, is_in_turn: @is_in_turn, bounds }
+  points = size / mm_per_point
+  Writing { words, points, is_bold, is_in_picture: @is_in_picture, is_in_turn: @is_in_turn, bounds }
 }
 
 // Returns about how wide a character is in Helvetica, as a share of the type's size.
