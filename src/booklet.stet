@@ -27,27 +27,25 @@ pub data Entry { recipe: Recipe, puzzle: Puzzle }
 
 pub type Booklet { pub readonly plan: Plan, pub readonly entries: List<Entry> }
   claim @entries.size == @plan.count
-  claim every entry in @entries { entry.recipe.rotation == @plan.rotation }
-  claim every entry in @entries { entry.puzzle == designer.design(entry.recipe) }
-  claim every at, entry in @entries {
-    entry.puzzle.key.size == @plan.first + (@plan.last - @plan.first) * at / (@plan.count - 1)
-  }
+  claim every at, entry in @entries { fits(@plan, at, entry) }
   claim every at in 1..@entries.size {
     @entries[at - 1].puzzle.key.size < @entries[at].puzzle.key.size
   }
   claim every at, entry in @entries { is_unlike(entry, @entries[..at]) }
+
+// Whether a maze is the one that its recipe makes, with the rotation and the length that the plan
+// gives to this place.
+spec fn fits(plan: Plan, at: Int, entry: Entry) -> Bool {
+  entry.puzzle == designer.design(entry.recipe)
+    and entry.recipe.rotation == plan.rotation
+    and entry.puzzle.key.size == plan.first + (plan.last - plan.first) * at / (plan.count - 1)
+}
 
 // Whether a maze's walls differ from each of the others', even mirrored or upside down.
 spec fn is_unlike(entry: Entry, others: [Entry]) -> Bool {
   every other in others {
     every flip: Flip { walls_differ(other.puzzle.maze, entry.puzzle.maze, flip) }
   }
-}
-
-// Whether a maze has the rotation and the length that the plan gives to this place.
-spec fn fits(plan: Plan, at: Int, entry: Entry) -> Bool {
-  entry.recipe.rotation == plan.rotation
-    and entry.puzzle.key.size == plan.first + (plan.last - plan.first) * at / (plan.count - 1)
 }
 
 // Returns the command that makes this booklet.
@@ -59,24 +57,24 @@ pub fn Plan.command(self) -> Text {
 pub fn design(plan: Plan) -> Booklet {
   claim result.plan == plan
 
-  // Printed covers rely on the order in which seeds are picked. So an exact repeat has all of the
-  // mazes drawn again, and only then is each flipped repeat replaced.
+  // Printed covers rely on the order in which seeds are picked. So if there are twins, all of the
+  // mazes are picked again, and only then is each repeat replaced.
   var rng = random.new(plan.seed)
   loop {
-    var entries = draw_entries(plan, edit rng)
-    if has_exact_repeat(entries) { continue }
+    var entries = pick_entries(plan, edit rng)
+    if has_twins(entries) { continue }
 
     replace_repeats(plan, edit entries, edit rng)
     return Booklet { plan, entries }
   }
 }
 
-fn draw_entries(plan: Plan, edit rng: Rng) -> List<Entry> {
-  seeds = List.filled_by(plan.count, _ => draw_seed(edit rng))
+fn pick_entries(plan: Plan, edit rng: Rng) -> List<Entry> {
+  seeds = List.filled_by(plan.count, _ => pick_seed(edit rng))
   parallel.filled_by(plan.count, at => entry_for(plan, at, seeds[at]))
 }
 
-fn draw_seed(edit rng: Rng) -> u64 { u64(rng.below(short_seed_count)) }
+fn pick_seed(edit rng: Rng) -> u64 { u64(rng.below(short_seed_count)) }
 
 // `at` counts the mazes from 0.
 fn entry_for(plan: Plan, at: Int, seed: u64) -> Entry {
@@ -86,25 +84,9 @@ fn entry_for(plan: Plan, at: Int, seed: u64) -> Entry {
   Entry { recipe, puzzle: designer.design(recipe) }
 }
 
-// Now and then, two small mazes differ only in their coins or their exits.
-fn has_exact_repeat(entries: [Entry]) -> Bool {
-  for at, entry in entries {
-    maze = entry.puzzle.maze
-    if entries[..at].any(earlier => earlier.puzzle.maze.has_same_walls(maze, :as_it_lies)) {
-      return true
-    }
-  }
-
-  false
-}
-
 fn replace_repeats(plan: Plan, edit entries: List<Entry>, edit rng: Rng) {
   claim entries.size == (old entries).size
-  claim every at, entry in entries {
-    entry == (old entries)[at]
-      or (fits(plan, at, entry) and entry.puzzle == designer.design(entry.recipe))
-  }
-
+  claim every at, entry in entries { entry == (old entries)[at] or fits(plan, at, entry) }
   claim every at, entry in entries { is_unlike(entry, entries[..at]) }
 
   for at in 0..entries.size {
@@ -116,19 +98,31 @@ fn replace_repeats(plan: Plan, edit entries: List<Entry>, edit rng: Rng) {
 
 // It's unlike the later mazes too, or one of those would lose its place.
 fn replacement(plan: Plan, at: Int, entries: [Entry], edit rng: Rng) -> Entry {
-  claim fits(plan, at, result) and result.puzzle == designer.design(result.recipe)
-  claim is_unlike(result, entries)
+  claim fits(plan, at, result) and is_unlike(result, entries)
 
   loop {
-    entry = entry_for(plan, at, draw_seed(edit rng))
+    entry = entry_for(plan, at, pick_seed(edit rng))
     if not repeats_any(entry, entries) { return entry }
   }
 }
 
+// Twins have the same walls as they lie. Now and then, two small mazes differ only in their coins
+// or their exits.
+fn has_twins(entries: [Entry]) -> Bool {
+  for at, entry in entries {
+    if shares_walls(entry, entries[..at], [:as_it_lies]) { return true }
+  }
+
+  false
+}
+
+// A repeat has another maze's walls, whether as they lie, mirrored or upside down.
 fn repeats_any(entry: Entry, others: [Entry]) -> Bool {
   claim result or is_unlike(entry, others)
 
-  others.any(
-    other => Flip.all.any(flip => other.puzzle.maze.has_same_walls(entry.puzzle.maze, flip))
-  )
+  shares_walls(entry, others, Flip.all)
+}
+
+fn shares_walls(entry: Entry, others: [Entry], flips: [Flip]) -> Bool {
+  others.any(other => flips.any(flip => other.puzzle.maze.has_same_walls(entry.puzzle.maze, flip)))
 }

@@ -18,15 +18,15 @@ test "a plan's command gives all of it" {
     == "slime --seed 1 --width 4 --height 5 --count 4 --turns 8-19 --rotate 90"
 }
 
-test "the mazes are drawn again if two have the same walls" {
+test "the mazes are picked again if two are twins" {
   set_time_limit(120s)
   plan = Plan { ..small, count: 13, last: 20, seed: 9 }
   var rng = random.new(plan.seed)
-  expect has_exact_repeat(draw_entries(plan, edit rng))
-  expect not has_exact_repeat(design(plan).entries)
+  expect has_twins(pick_entries(plan, edit rng))
+  expect not has_twins(design(plan).entries)
 }
 
-test "a rotated booklet has the same mazes, even if they had to be drawn again" {
+test "a rotated booklet has the same mazes, even if they had to be picked again" {
   set_time_limit(120s)
   plan = Plan { ..small, count: 13, last: 20, seed: 9 }
   expect design(Plan { ..plan, rotation: :quarter }).entries.map(entry => entry.puzzle)
@@ -47,7 +47,7 @@ test "each repeat is replaced by a maze of its length, and no later maze loses i
   upside_down = Entry { ..first, puzzle: first.puzzle.rotated(:half) }
 
   // The last maze is the very one that would be tried first in place of the second.
-  last = entry_for(small, 1, draw_seed(edit rng))
+  last = entry_for(small, 1, pick_seed(edit rng))
   var entries: List<Entry> = [first, upside_down, first, last]
   rng = random.new(1)
   replace_repeats(small, edit entries, edit rng)

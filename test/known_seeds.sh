@@ -54,8 +54,8 @@ done <<EOF
 EOF
 
 # A cover's footer still gives mazes with the same footers. The second booklet's first mazes
-# repeat their walls, and are drawn again. The last two have flipped repeats replaced: three in
-# one, and two in the other, which is drawn again first.
+# include twins, and are picked again. The last two have repeats replaced: three in one, and two in
+# the other, which is picked again first.
 while read -r expected options; do
   actual=$("$PROGRAM" $options | grep -o '>slime [^<]*' | cksum | cut -d ' ' -f 1)
   if [ "$actual" != "$expected" ]; then
