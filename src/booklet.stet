@@ -2,25 +2,10 @@
 // breaks these rules.
 import parallel
 import random { Rng }
-import ./designer { Recipe, max_turns, min_turns, short_seed_count }
-import ./maze { Flip, Side, walls_differ }
+import ./designer
+import ./maze { Flip, walls_differ }
 import ./puzzle { Puzzle }
-import ./rotation { Rotation }
-
-pub const min_count = 2
-pub const max_count = 20
-pub type Count = Int where min_count <= it <= max_count
-
-// All that decides which booklet is made. `first` and `last` are those mazes' turns.
-pub data Plan {
-  width: Side,
-  height: Side,
-  count: Count,
-  first: Int,
-  last: Int,
-  seed: u64,
-  rotation: Rotation = :upright,
-} where min_turns <= first <= last <= max_turns(width, height), last - first >= count - 1
+import ./recipe { Plan, Recipe, short_seed_count }
 
 // One of the mazes, and the recipe that makes it alone.
 pub data Entry { recipe: Recipe, puzzle: Puzzle }
@@ -46,12 +31,6 @@ spec fn is_unlike(entry: Entry, others: [Entry]) -> Bool {
   every other in others {
     every flip: Flip { walls_differ(other.puzzle.maze, entry.puzzle.maze, flip) }
   }
-}
-
-// Returns the command that makes this booklet.
-pub fn Plan.command(self) -> Text {
-  lengths = "--count {@count} --turns {@first}-{@last}"
-  "slime --seed {@seed} --width {@width} --height {@height} {lengths}{@rotation.option()}"
 }
 
 pub fn design(plan: Plan) -> Booklet {

@@ -1,5 +1,5 @@
-import ./booklet { Plan }
 import ./layout
+import ./recipe { Plan }
 import ./svg { sheets_in, words_on }
 
 fn short_booklet() -> Booklet {

@@ -3,59 +3,11 @@
 // anywhere.
 import random { Rng }
 import ./chase { Position }
-import ./maze { Direction, Edge, Maze, Side, Square }
+import ./maze { Direction, Edge, Maze, Square }
 import ./puzzle { Puzzle, is_rotation_of }
+import ./recipe { Recipe }
 import ./replay { Turn, replay }
-import ./rotation { Rotation }
 import ./search { quickest_escape }
-
-pub table Level | turns_per_square: Int {
-  easy          | 1
-  medium        | 2
-  hard          | 4
-}
-
-pub const min_turns = 8
-
-// The longest escape that can be asked for. The designer may never find a longer one.
-pub fn max_turns(width: Side, height: Side) -> Int { min(5 * width * height / 4, 99) }
-
-// A seed that the program picks is short enough to type back in from a printed page.
-pub const short_seed_count = 1_000_000_000
-
-// A level is only an aim, but a number of turns has to be met exactly.
-pub type Length = level(Level) | turns(Int)
-
-// All that decides which maze is made, and which way round. The size is before it's rotated.
-pub data Recipe {
-  width: Side,
-  height: Side,
-  length: Length,
-  seed: u64,
-  rotation: Rotation = :upright,
-} where if length is :turns(turns) { min_turns <= turns <= max_turns(width, height) }
-
-// How long the designer would like the key to be.
-pub fn Recipe.wanted_turns(self) -> Int {
-  match @length {
-    :level(level) => (@width + @height) * level.turns_per_square
-    :turns(turns) => turns
-  }
-}
-
-fn Recipe.allows(self, puzzle: Puzzle) -> Bool {
-  @length is :level(_) or puzzle.key.size == @wanted_turns()
-}
-
-// Returns the command that makes this maze.
-pub fn Recipe.command(self) -> Text {
-  length = match @length {
-    :level(level) => "--level {level.name}"
-    :turns(turns) => "--turns {turns}"
-  }
-
-  "slime --seed {@seed} --width {@width} --height {@height} {length}{@rotation.option()}"
-}
 
 // A maze in the making. It has an escape, but may not need a lure yet.
 type Draft { maze: Maze, start: Position, score: Int }
@@ -75,8 +27,6 @@ pub fn design(recipe: Recipe) -> Puzzle {
   design_upright(recipe.upright()).rotated(recipe.rotation)
 }
 
-fn Recipe.upright(self) -> Recipe { Recipe { ..self, rotation: :upright } }
-
 fn design_upright(recipe: Recipe) -> Puzzle {
   var rng = random.new(recipe.seed)
   loop {
@@ -86,7 +36,7 @@ fn design_upright(recipe: Recipe) -> Puzzle {
 
 // Returns the best puzzle that this attempt came across, if there was one.
 fn anneal(recipe: Recipe, edit rng: Rng) -> Puzzle? {
-  claim if result is some(found) { recipe.allows(found) }
+  claim if result is some(found) { has_allowed_length(found, recipe) }
 
   var draft = first_draft(recipe, edit rng)
   var best: Puzzle? = none, best_score = Int.min_value()
@@ -100,7 +50,7 @@ fn anneal(recipe: Recipe, edit rng: Rng) -> Puzzle? {
     draft = edited
     if draft.score > best_score {
       found = Puzzle(draft.maze, draft.start) catch puzzle.Rejection(_) { continue }
-      if not recipe.allows(found) { continue }
+      if not has_allowed_length(found, recipe) { continue }
 
       best = found
       best_score = draft.score
@@ -108,6 +58,10 @@ fn anneal(recipe: Recipe, edit rng: Rng) -> Puzzle? {
   }
 
   best
+}
+
+fn has_allowed_length(puzzle: Puzzle, recipe: Recipe) -> Bool {
+  recipe.length is :level(_) or puzzle.key.size == recipe.wanted_turns()
 }
 
 // Returns an empty room, with the coins placed so that the reader can get out.

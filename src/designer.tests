@@ -1,3 +1,6 @@
+import ./recipe { Level }
+import ./rotation { Rotation }
+
 const usual = Recipe { width: 7, height: 7, length: :level(:medium), seed: 1 }
 
 test "a recipe always gives the same maze, and another seed gives another" {
@@ -22,15 +25,6 @@ test "even the smallest and narrowest mazes come out whole" {
   expect made.maze.is_connected() and made.maze.is_outer(made.maze.exit)
   expect made.start.reader != made.start.slime
   expect made.maze.squares().has(made.start.reader) and made.maze.squares().has(made.start.slime)
-}
-
-test max_turns {
-  4, 4   => 20
-  6, 5   => 37
-  7, 7   => 61
-  7, 10  => 87
-  8, 10  => 99
-  10, 10 => 99
 }
 
 test "the smallest maze can be made at every length" {

@@ -1,10 +1,10 @@
 // The key: a panel for each stage of the escape, with a map and a line for each turn.
 import markup
 import ./board
-import ./designer { Recipe }
 import ./maze { Maze }
 import ./paper { Frame, margin }
 import ./puzzle { Puzzle }
+import ./recipe { Recipe }
 import ./replay { Turn, replay }
 import ./stage_map { name_of }
 import ./stages

@@ -2,10 +2,11 @@ import cli
 import io
 import ./booklet { Booklet }
 import ./booklet_pages
-import ./designer { Level }
+import ./designer
 import ./key_page
 import ./maze { Side }
 import ./puzzle_page
+import ./recipe { Level, short_seed_count }
 import ./request { Wishes }
 
 // Makes a maze in which you have to outwit a slime, or a booklet of them, as SVG to print.
@@ -44,7 +45,7 @@ fn run(options: Options) {
     turns: options.turns,
     count: options.count,
     rotate: options.rotate,
-    seed: options.seed else u64(Random.below(designer.short_seed_count)),
+    seed: options.seed else u64(Random.below(short_seed_count)),
   }
 
   (out, key) = (options.out?.path(), options.key?.path())

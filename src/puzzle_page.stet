@@ -2,10 +2,10 @@
 import markup
 import ./board { center_of, square_size }
 import ./chase { Position, slime_step }
-import ./designer { Recipe }
 import ./maze { Axis, Direction, Edge, Maze, Square }
 import ./paper { Frame, margin, paragraph }
 import ./puzzle { Puzzle }
+import ./recipe { Recipe }
 
 pub const title = "Outwit the Slime"
 

@@ -1,7 +1,6 @@
 // Works out what the options ask for, or why it can't be made.
-import ./booklet { Count, Plan, max_count, min_count }
-import ./designer { Length, Level, Recipe, max_turns, min_turns }
 import ./maze { Side }
+import ./recipe { Count, Length, Level, Plan, Recipe, max_count, max_turns, min_count, min_turns }
 import ./rotation { Rotation }
 
 // `turns`, `count` and `rotate` are as they were typed, so that any mistake in them can be answered

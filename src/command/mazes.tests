@@ -1,10 +1,10 @@
 // One maze and its key, as the command makes them.
 import server/scenarios { CommandResult, run_command }
-import ../designer { Level }
 import ../key_reader { follow_key }
 import ../layout
 import ../main { check_maze, saved, small, with_tool }
 import ../maze_reader { tables_on }
+import ../recipe { Level }
 import ../ruler
 import ../svg { footer_of, sheets_in }
 
