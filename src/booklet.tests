@@ -11,13 +11,6 @@ test "each maze can be made alone, and a plan always gives the same booklet" {
   expect design(Plan { ..small, seed: 2 }).entries != made.entries
 }
 
-test "a plan's command gives all of it" {
-  expect Plan { ..small, height: 5 }.command()
-    == "slime --seed 1 --width 4 --height 5 --count 4 --turns 8-19"
-  expect Plan { ..small, height: 5, rotation: :quarter }.command()
-    == "slime --seed 1 --width 4 --height 5 --count 4 --turns 8-19 --rotate 90"
-}
-
 test "the mazes are picked again if two are twins" {
   set_time_limit(120s)
   plan = Plan { ..small, count: 13, last: 20, seed: 9 }

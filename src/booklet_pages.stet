@@ -2,6 +2,7 @@
 import markup
 import ./board { Point }
 import ./booklet { Booklet }
+import ./footer
 import ./key_page
 import ./paper
 import ./puzzle_page { title }
@@ -59,5 +60,5 @@ fn cover(booklet: Booklet) -> Html {
     """
   subtitle =
     "{booklet.entries.size} mazes, each longer than the last. Tick the box when you get out."
-  paper.sheet(title, subtitle, body, booklet.plan.command())
+  paper.sheet(title, subtitle, body, footer.for_booklet(booklet.plan))
 }

@@ -41,17 +41,8 @@ test "the designer starts again if an attempt misses the chosen length" {
   expect design(recipe).key.size == 20
 }
 
-test "a recipe's command gives its level or its turns" {
-  expect usual.command() == "slime --seed 1 --width 7 --height 7 --level medium"
-  expect Recipe { ..usual, height: 5, length: :turns(30) }.command()
-    == "slime --seed 1 --width 7 --height 5 --turns 30"
-}
-
-test "a rotated recipe gives the same maze rotated, and its command ends by saying so" {
-  (rotation, degrees) =
-    each((Rotation.quarter, 90), (Rotation.half, 180), (Rotation.three_quarters, 270))
+test "a rotated recipe gives the same maze rotated" {
+  rotation = each(Rotation.quarter, Rotation.half, Rotation.three_quarters)
   upright = Recipe { ..usual, width: 5, height: 4 }
-  recipe = Recipe { ..upright, rotation }
-  expect design(recipe) == design(upright).rotated(rotation)
-  expect recipe.command() == "slime --seed 1 --width 5 --height 4 --level medium --rotate {degrees}"
+  expect design(Recipe { ..upright, rotation }) == design(upright).rotated(rotation)
 }

@@ -1,6 +1,7 @@
 // The key: a panel for each stage of the escape, with a map and a line for each turn.
 import markup
 import ./board
+import ./footer
 import ./maze { Maze }
 import ./paper { Frame, margin }
 import ./puzzle { Puzzle }
@@ -49,7 +50,7 @@ fn draw_stages(maze: Maze, all_stages: [List<Turn>], recipe: Recipe) -> List<Htm
   bodies = arrange(maze, all_stages).map(maps => Html.join([heading, with_reminder(maze, maps)]))
   turn_count = all_stages.sum(stage => stage.size) + 1  // The last is the step through the gap.
   subtitle = "The quickest escape takes {turn_count} turns. Read the maps from left to right."
-  paper.numbered(bodies.map(body => paper.sheet(title, subtitle, body, recipe.command())))
+  paper.numbered(bodies.map(body => paper.sheet(title, subtitle, body, footer.for_maze(recipe))))
 }
 
 // The maps move down into the space above the footer, so they keep their size and their sheets.

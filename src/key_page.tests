@@ -79,7 +79,8 @@ fn check_made_up_key(width: Side, height: Side, sizes: [StageSize], seed: u64, r
   // The key is scaled to fill one sheet just when the ruler finds that large enough.
   whole = largest_grid(panels_for(maze, all_stages, compact))
   scaled = paper.fit(whole.drawing, whole.bounds, panels_frame)
-  measured = ruler.writing_on(paper.file("", [paper.sheet("", "", scaled, recipe.command())]))
+  sheet = paper.sheet("", "", scaled, footer.for_maze(recipe))
+  measured = ruler.writing_on(paper.file("", [sheet]))
   expect key.contains(scaled.xml())
     == measured.all(writing => writing.points >= writing.min_points())
 }

@@ -2,6 +2,7 @@
 import markup
 import ./board { center_of, square_size }
 import ./chase { Position, slime_step }
+import ./footer
 import ./maze { Axis, Direction, Edge, Maze, Square }
 import ./paper { Frame, margin, paragraph }
 import ./puzzle { Puzzle }
@@ -58,7 +59,7 @@ pub fn draw(puzzle: Puzzle, recipe: Recipe) -> Text { paper.file(title, [sheet(p
 pub fn sheet(puzzle: Puzzle, recipe: Recipe) -> Html {
   body: Html = "{maze_with_warning(puzzle)}{rules(puzzle.maze.preferred, 2130)}"
   subtitle = "Put one coin on the smiling face, which is you, and one on the slime. Can you get out in {puzzle.key.size} turns?"
-  paper.sheet(title, subtitle, body, recipe.command())
+  paper.sheet(title, subtitle, body, footer.for_maze(recipe))
 }
 
 fn maze_with_warning(puzzle: Puzzle) -> Html {

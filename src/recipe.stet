@@ -39,16 +39,6 @@ pub fn Recipe.wanted_turns(self) -> Int {
 
 pub fn Recipe.upright(self) -> Recipe { Recipe { ..self, rotation: :upright } }
 
-// Returns the command that makes this maze.
-pub fn Recipe.command(self) -> Text {
-  length = match @length {
-    :level(level) => "--level {level.name}"
-    :turns(turns) => "--turns {turns}"
-  }
-
-  "slime --seed {@seed} --width {@width} --height {@height} {length}{@rotation.option()}"
-}
-
 pub const min_count = 2
 pub const max_count = 20
 pub type Count = Int where min_count <= it <= max_count
@@ -63,9 +53,3 @@ pub data Plan {
   seed: u64,
   rotation: Rotation = :upright,
 } where min_turns <= first <= last <= max_turns(width, height), last - first >= count - 1
-
-// Returns the command that makes this booklet.
-pub fn Plan.command(self) -> Text {
-  lengths = "--count {@count} --turns {@first}-{@last}"
-  "slime --seed {@seed} --width {@width} --height {@height} {lengths}{@rotation.option()}"
-}

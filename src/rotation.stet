@@ -61,11 +61,6 @@ pub spec fn ends_alike(rotation: Rotation, maze: Maze, outcome: Outcome, rotated
   rotated is :continues(to) and coins_land_on(rotation, maze, from, to)
 }
 
-// Returns what a footer ends with.
-pub fn Rotation.option(self) -> Text {
-  if self is :upright { "" } else { " --rotate {@degrees}" }
-}
-
 pub fn Rotation.direction(self, direction: Direction) -> Direction {
   match self {
     :upright => direction
