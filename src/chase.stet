@@ -19,7 +19,8 @@ pub spec fn follows_habit(maze: Maze, from: Square, reader: Square, to: Square) 
   goes_right = reader.column > from.column and not maze.has_wall(from, :right)
   goes_up = reader.row < from.row and not maze.has_wall(from, :up)
   goes_down = reader.row > from.row and not maze.has_wall(from, :down)
-  if (goes_left or goes_right) and (maze.preferred is :sideways or not (goes_up or goes_down)) {
+  if (goes_left or goes_right)
+      and (maze.slime_habit is :sideways_first or not (goes_up or goes_down)) {
     to.row == from.row and to.column == if goes_left { from.column - 1 } else { from.column + 1 }
   } else if goes_up or goes_down {
     to.column == from.column and to.row == if goes_up { from.row - 1 } else { from.row + 1 }
@@ -42,10 +43,10 @@ pub fn slime_step(maze: Maze, slime: Square, reader: Square) -> Square {
   claim result == slime
     or (distance(slime, result) == 1 and distance(result, reader) < distance(slime, reader))
 
-  match maze.preferred {
-    :sideways =>
+  match maze.slime_habit {
+    :sideways_first =>
       step_sideways(maze, slime, reader) else step_up_or_down(maze, slime, reader) else slime
-    :up_or_down =>
+    :up_or_down_first =>
       step_up_or_down(maze, slime, reader) else step_sideways(maze, slime, reader) else slime
   }
 }

@@ -35,7 +35,7 @@ test "the slime goes up or down if it's in the reader's column, or a wall is bes
 }
 
 test "a slime that prefers up or down goes sideways only if it can't do that" {
-  (maze, _) = sketch(drawing, :up_or_down)
+  (maze, _) = sketch(drawing, :up_or_down_first)
   (slime, reader, expected) = each(
     ("D1", "A2", "D2"),
     ("D4", "A3", "D3"),

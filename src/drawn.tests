@@ -9,5 +9,5 @@ import ./tabletop { Table }
 // The picture alone has no rules beside it, so the habit comes from the maze.
 pub fn drawn(maze: Maze, start: Position) -> Table {
   picture = "{board.draw(maze).text()}{board.coins(start).text()}"
-  Table { ..table_in(picture), is_up_or_down_first: maze.preferred is :up_or_down }
+  Table { ..table_in(picture), is_up_or_down_first: maze.slime_habit is :up_or_down_first }
 }

@@ -55,7 +55,7 @@ fn draw_stages(maze: Maze, all_stages: [List<Turn>], recipe: Recipe) -> List<Htm
 
 // The maps move down into the space above the footer, so they keep their size and their sheets.
 fn with_reminder(maze: Maze, maps: Html) -> Html {
-  if maze.preferred is :sideways { return maps }
+  if maze.slime_habit is :sideways_first { return maps }
   """
     <text class='centered for-slime' x='{paper.center}' y='350' font-weight='bold'>{reminder}</text>
     <g transform='translate(0 30)'>

@@ -1,6 +1,6 @@
 import ./chase { Position }
 import ./layout
-import ./maze { Axis, Side }
+import ./maze { Habit, Side }
 import ./random_maze { random_maze }
 import ./rotation { Rotation }
 import ./ruler
@@ -112,8 +112,8 @@ test "either habit's key has the same maps on the same sheets, at the same size"
 ) {
   set_time_limit(120s)
   recipe = Recipe { width, height, length: :level(:medium), seed }
-  maps_by_habit = Axis.all.map(preferred => {
-    maze = random_maze(width, height, seed, preferred).0
+  maps_by_habit = Habit.all.map(habit => {
+    maze = random_maze(width, height, seed, habit).0
     key = paper.file(title, draw_stages(maze, made_up_stages(maze, [first] + rest), recipe))
     counts = sheets_in(key).map(sheet => pictures_in(sheet).size)
     (counts, ruler.pictures_on(key).map(picture => picture.scale))

@@ -1,4 +1,5 @@
-// A grid of squares, with walls between some of them and one gap in the outer wall.
+// All of a game that stays the same while it's played: a grid of squares, the walls between some of
+// them, the one gap in the outer wall, and the habit of the slime that lives there.
 
 // Coins wouldn't fit on the squares of a larger maze, once it's printed on one page.
 pub const max_side = 10
@@ -16,7 +17,8 @@ pub table Direction | dx: Int | dy: Int {
   down              | 0       | 1
 }
 
-pub type Axis = sideways | up_or_down
+// Which way the slime tries first. It's kept with the walls because it has to rotate with them.
+pub type Habit = sideways_first | up_or_down_first
 
 // One of a square's four sides.
 pub data Edge { square: Square, side: Direction }
@@ -29,7 +31,7 @@ pub type Maze {
   pub readonly width: Side,
   pub readonly height: Side,
   pub readonly exit: Edge,
-  pub readonly preferred: Axis,  // The way that the slime tries first.
+  pub readonly slime_habit: Habit,
   inner_walls: [Bool; 2 * max_side * max_side] = [false; 2 * max_side * max_side],
 }
   claim is_on_border(@width, @height, @exit)
@@ -94,8 +96,8 @@ pub proof fn walls_have_two_sides(maze: Maze, a: Edge, b: Edge) {
 }
 
 // Returns a maze that has only its outer wall, with the exit to the left of the first square.
-pub fn Maze.new(width: Side, height: Side, preferred: Axis = :sideways) -> Maze {
-  claim result.width == width and result.height == height and result.preferred == preferred
+pub fn Maze.new(width: Side, height: Side, habit: Habit = :sideways_first) -> Maze {
+  claim result.width == width and result.height == height and result.slime_habit == habit
   claim every edge: Edge {
     if result.contains(edge.square) and not is_on_border(width, height, edge) {
       not result.has_wall(edge.square, edge.side)
@@ -103,7 +105,7 @@ pub fn Maze.new(width: Side, height: Side, preferred: Axis = :sideways) -> Maze 
   }
 
   exit = Edge { square: Square { column: 0, row: 0 }, side: :left }
-  Maze { width, height, exit, preferred }
+  Maze { width, height, exit, slime_habit: habit }
 }
 
 pub fn Maze.squares(self) -> List<Square> {
@@ -215,7 +217,7 @@ pub fn Maze.is_connected(self) -> Bool {
 pub fn Maze.set_wall(edit self, edge: Edge, is_present: Bool) {
   require @contains(edge.square)
   claim @width == old @width and @height == old @height and @exit == old @exit
-  claim @preferred == old @preferred
+  claim @slime_habit == old @slime_habit
 
   // This wall changes, on both of its sides, and no other does.
   claim every other: Edge {

@@ -1,5 +1,5 @@
 import ./drawn { drawn }
-import ./maze { Axis }
+import ./maze { Habit }
 import ./random_maze { random_maze }
 import ./sketch { hopeless, moves_of, one_lure, sketch }
 import ./tabletop { Table }
@@ -118,10 +118,10 @@ fn models_verdict(table: Table) -> Verdict {
 // The claims say that an accepted maze is good. This also shows that a good one is accepted.
 test "the tabletop model gives the same verdict on thousands of random mazes" {
   set_time_limit(120s)
-  preferred = each(Axis.all)
+  habit = each(Habit.all)
   var verdicts = List<Verdict>()
   for seed in 0..4000 {
-    (maze, start) = random_maze(4 + seed % 3, 4 + seed % 2, u64(seed), preferred)
+    (maze, start) = random_maze(4 + seed % 3, 4 + seed % 2, u64(seed), habit)
     table = drawn(maze, start)
     verdict = verdict_on(maze, start)
     expect (seed, verdict) == (seed, models_verdict(table))

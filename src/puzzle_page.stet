@@ -3,7 +3,7 @@ import markup
 import ./board { center_of, square_size }
 import ./chase { Position, slime_step }
 import ./footer
-import ./maze { Axis, Direction, Edge, Maze, Square }
+import ./maze { Direction, Edge, Habit, Maze, Square }
 import ./paper { Frame, margin, paragraph }
 import ./puzzle { Puzzle }
 import ./recipe { Recipe }
@@ -33,14 +33,14 @@ const stuck = Rule {
   walls: [:right, :down],
 }
 
-fn habit(preferred: Axis) -> List<Rule> {
-  match preferred {
-    :sideways => [
+fn habit_rules(habit: Habit) -> List<Rule> {
+  match habit {
+    :sideways_first => [
       Rule { name: "Sideways first", words: sideways_words, walls: [] },
       Rule { name: "Up or down", words: up_or_down_words, walls: [:right] },
       stuck,
     ]
-    :up_or_down => [
+    :up_or_down_first => [
       Rule { name: "Up or down first", words: up_or_down_words, walls: [] },
       Rule { name: "Sideways", words: sideways_words, walls: [:down] },
       stuck,
@@ -57,7 +57,7 @@ const warning_height = 60
 pub fn draw(puzzle: Puzzle, recipe: Recipe) -> Text { paper.file(title, [sheet(puzzle, recipe)]) }
 
 pub fn sheet(puzzle: Puzzle, recipe: Recipe) -> Html {
-  body: Html = "{maze_with_warning(puzzle)}{rules(puzzle.maze.preferred, 2130)}"
+  body: Html = "{maze_with_warning(puzzle)}{rules(puzzle.maze.slime_habit, 2130)}"
   subtitle = "Put one coin on the smiling face, which is you, and one on the slime. Can you get out in {puzzle.key.size} turns?"
   paper.sheet(title, subtitle, body, footer.for_maze(recipe))
 }
@@ -66,7 +66,7 @@ fn maze_with_warning(puzzle: Puzzle) -> Html {
   drawing: Html =
     "{board.draw(puzzle.maze)}{board.exit_arrow(puzzle.maze.exit)}{board.coins(puzzle.start)}"
   bounds = board.bounds(puzzle.maze)
-  if puzzle.maze.preferred is :sideways { return paper.fit(drawing, bounds, maze_frame) }
+  if puzzle.maze.slime_habit is :sideways_first { return paper.fit(drawing, bounds, maze_frame) }
 
   (y, height) = (maze_frame.y + warning_height, maze_frame.height - warning_height)
   """
@@ -75,10 +75,10 @@ fn maze_with_warning(puzzle: Puzzle) -> Html {
     """
 }
 
-fn rules(preferred: Axis, top: Int) -> Html {
+fn rules(habit: Habit, top: Int) -> Html {
   var cards: Html = ""
-  for at, rule in habit(preferred) {
-    cards.add(card(at + 1, rule, preferred, margin + 625 * at, top + 265))
+  for at, rule in habit_rules(habit) {
+    cards.add(card(at + 1, rule, habit, margin + 625 * at, top + 265))
   }
 
   """
@@ -90,20 +90,20 @@ fn rules(preferred: Axis, top: Int) -> Html {
     """
 }
 
-fn card(number: Int, rule: Rule, preferred: Axis, x: Int, y: Int) -> Html {
+fn card(number: Int, rule: Rule, habit: Habit, x: Int, y: Int) -> Html {
   corner = Frame { x: -6, y: -6, width: 2 * square_size + 12, height: 2 * square_size + 12 }
   """
-    {paper.fit(example(rule, preferred), corner, Frame { x, y, width: 210, height: 220 })}
+    {paper.fit(example(rule, habit), corner, Frame { x, y, width: 210, height: 220 })}
     <text x="{x + 228}" y="{y + 30}" font-weight="bold">{number}. {rule.name}</text>
     {paragraph(x + 228, y + 76, rule.words)}
     """
 }
 
 // Draws four squares of a maze, with the step that the slime really takes there.
-fn example(rule: Rule, preferred: Axis) -> Html {
+fn example(rule: Rule, habit: Habit) -> Html {
   slime = Square { column: 0, row: 0 }
   reader = Square { column: 1, row: 1 }
-  var maze = Maze(4, 4, preferred), drawing: Html = ""
+  var maze = Maze(4, 4, habit), drawing: Html = ""
   for row in 0..2 {
     for column in 0..2 { drawing.add(board.floor(Square { column, row })) }
   }

@@ -8,62 +8,64 @@ import ./sketch { one_lure, one_lure_on_its_side, sketch }
 import ./svg { words_on }
 import ./tabletop
 
-fn page(preferred: Axis) -> Text {
-  drawing = if preferred is :sideways { one_lure } else { one_lure_on_its_side }
-  (maze, start) = sketch(drawing, preferred)
+fn page(habit: Habit) -> Text {
+  drawing = if habit is :sideways_first { one_lure } else { one_lure_on_its_side }
+  (maze, start) = sketch(drawing, habit)
   draw(Puzzle(maze, start), Recipe { width: 4, height: 4, length: :level(:easy), seed: 9 })
 }
 
 test "the page prints the habit, the turns to aim for and the command that makes it again" {
-  preferred = each(Axis.all)
-  for rule in habit(preferred) {
-    expect rule.words.lines().all(line => page(preferred).contains(">{line}<"))
+  habit = each(Habit.all)
+  for rule in habit_rules(habit) {
+    expect rule.words.lines().all(line => page(habit).contains(">{line}<"))
   }
 
-  expect page(preferred).contains("it takes two steps")
-  expect page(preferred).contains("Can you get out in 6 turns?")
-  expect page(preferred).contains("slime --seed 9 --width 4 --height 4 --level easy")
+  expect page(habit).contains("it takes two steps")
+  expect page(habit).contains("Can you get out in 6 turns?")
+  expect page(habit).contains("slime --seed 9 --width 4 --height 4 --level easy")
 }
 
 test "the rules' pictures show a step sideways, a step down and no step" {
-  (preferred, sideways, down) = each((Axis.sideways, 0, 1), (Axis.up_or_down, 1, 0))
-  pictures = habit(preferred).map(rule => example(rule, preferred).into_text())
+  (habit, sideways, down) = each((Habit.sideways_first, 0, 1), (Habit.up_or_down_first, 1, 0))
+  pictures = habit_rules(habit).map(rule => example(rule, habit).into_text())
   expect pictures[sideways].contains("d='M98 50L158 50")
   expect pictures[down].contains("d='M50 98L50 158")
   expect not pictures[2].contains("arrow")
 }
 
 test "the page says just what the tabletop model plays by, and nothing else" {
-  (preferred, extra) = each((Axis.sideways, ""), (Axis.up_or_down, " {tabletop.warning}"))
-  expect words_on(page(preferred))
+  (habit, extra) = each((Habit.sideways_first, ""), (Habit.up_or_down_first, " {tabletop.warning}"))
+  expect words_on(page(habit))
     == [
       "Outwit the Slime",
       "Put one coin on the smiling face, which is you, and one on the slime.",
       "Can you get out in 6 turns?{extra}",
-      tabletop.rules(is_up_or_down_first: preferred is :up_or_down),
+      tabletop.rules(is_up_or_down_first: habit is :up_or_down_first),
       "slime --seed 9 --width 4 --height 4 --level easy",
     ].join(" ")
 }
 
 test "the walls and coins in each rule's picture call for the step that it shows" {
-  (preferred, first, second) =
-    each((Axis.sideways, (150, 50), (50, 150)), (Axis.up_or_down, (50, 150), (150, 50)))
-  pictures = tables_on(page(preferred), min_squares: 4)[1..]  // The first is the maze.
+  (habit, first, second) = each(
+    (Habit.sideways_first, (150, 50), (50, 150)),
+    (Habit.up_or_down_first, (50, 150), (150, 50)),
+  )
+  pictures = tables_on(page(habit), min_squares: 4)[1..]  // The first is the maze.
   expect pictures.all(picture => picture.slime == (50, 50) and picture.you == (150, 150))
   expect pictures.map(picture => picture.chase(picture.slime, picture.you))
     == [first, second, (50, 50)]
 }
 
 test "either habit can be read, and its words don't overlap" {
-  ruler.check_writing(ruler.writing_on(page(each(Axis.all))))
+  ruler.check_writing(ruler.writing_on(page(each(Habit.all))))
 }
 
 // This is far faster than the designer.
-fn random_puzzle(width: Side, height: Side, preferred: Axis) -> Puzzle {
+fn random_puzzle(width: Side, height: Side, habit: Habit) -> Puzzle {
   var seed: u64 = 0
   loop {
     seed += 1
-    (maze, start) = random_maze(width, height, seed, preferred)
+    (maze, start) = random_maze(width, height, seed, habit)
     return Puzzle(maze, start) catch puzzle.Rejection(_) { continue }
   }
 }
@@ -71,7 +73,7 @@ fn random_puzzle(width: Side, height: Side, preferred: Axis) -> Puzzle {
 test "at any size, with its exit on any side, a page warns just if its slime goes up or down first" {
   set_time_limit(120s)
   (width, height) = (each(4..=10), each(4..=10))
-  upright = random_puzzle(width, height, each(Axis.all))
+  upright = random_puzzle(width, height, each(Habit.all))
   for rotation in Rotation.all {
     recipe = Recipe { width, height, length: :level(:easy), seed: 9, rotation }
     layout.check_page(draw(upright.rotated(rotation), recipe))

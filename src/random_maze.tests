@@ -1,15 +1,15 @@
 // Makes any maze at all from a seed, including those that the designer would never choose.
 import random
 import ./chase { Position }
-import ./maze { Axis, Direction, Edge, Maze, Side }
+import ./maze { Direction, Edge, Habit, Maze, Side }
 
 pub fn random_maze(
   width: Side,
   height: Side,
   seed: u64,
-  preferred: Axis = :sideways,
+  habit: Habit = :sideways_first,
 ) -> (Maze, Position) {
-  var rng = random.new(seed), maze = Maze(width, height, preferred)
+  var rng = random.new(seed), maze = Maze(width, height, habit)
   edges = maze.squares().flat_map(square => Direction.all.map(side => Edge { square, side }))
   wall_percent = rng.between(10, 45)
   for edge in edges {

@@ -1,7 +1,7 @@
 // Rotates a maze clockwise, along with whatever is in it.
 import ./chase { Move, Outcome, Position, move_reader, play, slime_step, take_turn }
 import ./lure { lures_slime, moves_slime }
-import ./maze { Axis, Direction, Edge, Maze, Square }
+import ./maze { Direction, Edge, Habit, Maze, Square }
 
 part proofs/rotation
 
@@ -46,7 +46,7 @@ spec fn has_rotated_outline(rotation: Rotation, maze: Maze, rotated: Maze) -> Bo
   is_on_side = rotation is :quarter | :three_quarters
   rotated.width == (if is_on_side { maze.height } else { maze.width })
     and rotated.height == (if is_on_side { maze.width } else { maze.height })
-    and (rotated.preferred != maze.preferred) == is_on_side
+    and (rotated.slime_habit != maze.slime_habit) == is_on_side
     and lands_on(rotation, maze, maze.exit.square, rotated.exit.square)
     and rotated.exit.side == rotation.direction(maze.exit.side)
 }
@@ -111,9 +111,9 @@ pub fn Rotation.maze(self, maze: Maze) -> Maze {
   claim is_rotated(self, maze, result)
 
   var rotated = if @is_on_side {
-    Maze(maze.height, maze.width, other_axis(maze.preferred))
+    Maze(maze.height, maze.width, other_habit(maze.slime_habit))
   } else {
-    Maze(maze.width, maze.height, maze.preferred)
+    Maze(maze.width, maze.height, maze.slime_habit)
   }
 
   rotated.move_exit(@edge(maze, maze.exit))
@@ -146,7 +146,7 @@ fn Rotation.copy_wall(self, maze: Maze, edge: Edge, edit rotated: Maze) {
   rotated.set_wall(@edge(maze, edge), maze.has_wall(edge.square, edge.side))
 }
 
-table other_axis(axis: Axis) -> Axis {
-  :sideways   => :up_or_down
-  :up_or_down => :sideways
+table other_habit(habit: Habit) -> Habit {
+  :sideways_first   => :up_or_down_first
+  :up_or_down_first => :sideways_first
 }

@@ -1,10 +1,10 @@
 // Lets tests draw a maze as text. R is the reader, S is the slime, and the gap is the exit.
 import ./chase { Move, Position }
-import ./maze { Axis, Direction, Edge, Maze, Square }
+import ./maze { Direction, Edge, Habit, Maze, Square }
 
-pub fn sketch(drawing: Str, preferred: Axis = :sideways) -> (Maze, Position) {
+pub fn sketch(drawing: Str, habit: Habit = :sideways_first) -> (Maze, Position) {
   lines = drawing.lines()
-  var maze = Maze(lines[0].size / 4, lines.size / 2, preferred)
+  var maze = Maze(lines[0].size / 4, lines.size / 2, habit)
   for square in maze.squares() {
     for side in Direction.all {
       edge = Edge { square, side }
