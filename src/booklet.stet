@@ -3,7 +3,7 @@
 import parallel
 import random { Rng }
 import ./designer
-import ./maze { Flip, walls_differ }
+import ./flip { Flip, have_same_walls, walls_differ }
 import ./puzzle { Puzzle }
 import ./recipe { Plan, Recipe, short_seed_count }
 
@@ -103,5 +103,7 @@ fn repeats_any(entry: Entry, others: [Entry]) -> Bool {
 }
 
 fn shares_walls(entry: Entry, others: [Entry], flips: [Flip]) -> Bool {
-  others.any(other => flips.any(flip => other.puzzle.maze.has_same_walls(entry.puzzle.maze, flip)))
+  others.any(
+    other => flips.any(flip => have_same_walls(other.puzzle.maze, entry.puzzle.maze, flip))
+  )
 }

@@ -23,9 +23,6 @@ pub type Habit = sideways_first | up_or_down_first
 // One of a square's four sides.
 pub data Edge { square: Square, side: Direction }
 
-// The ways to lay a maze down that one habit plays alike. A quarter turn isn't among them.
-pub type Flip = as_it_lies | left_to_right | top_to_bottom | half_turn
-
 // Each inner wall is stored once, so that it blocks both ways.
 pub type Maze {
   pub readonly width: Side,
@@ -58,34 +55,6 @@ pub spec fn is_on_border(width: Int, height: Int, edge: Edge) -> Bool {
 // Whether two edges are the same line, seen from one square or from the two that it divides.
 pub spec fn is_same_line(a: Edge, b: Edge) -> Bool {
   a == b or (is_beside(a.square, a.side, b.square) and is_beside(b.square, b.side, a.square))
-}
-
-// Whether flipping the maze carries one edge to the other.
-spec fn flips_onto(flip: Flip, maze: Maze, from: Edge, to: Edge) -> Bool {
-  across = if flip is :left_to_right | :half_turn {
-    from.square.column + to.square.column == maze.width - 1 and to.side.dx == -from.side.dx
-  } else {
-    to.square.column == from.square.column and to.side.dx == from.side.dx
-  }
-
-  down = if flip is :top_to_bottom | :half_turn {
-    from.square.row + to.square.row == maze.height - 1 and to.side.dy == -from.side.dy
-  } else {
-    to.square.row == from.square.row and to.side.dy == from.side.dy
-  }
-
-  across and down
-}
-
-// Whether, once `a` is flipped, one maze has an inner wall where the other has none. Their exits
-// don't count.
-pub spec fn walls_differ(a: Maze, b: Maze, flip: Flip) -> Bool {
-  any from: Edge {
-    a.contains(from.square) and not is_on_border(a.width, a.height, from) and any to: Edge {
-      flips_onto(flip, a, from, to)
-        and a.has_wall(from.square, from.side) != b.has_wall(to.square, to.side)
-    }
-  }
 }
 
 // A wall blocks both ways.
@@ -158,46 +127,6 @@ pub fn Maze.is_pocket(self, square: Square) -> Bool {
 }
 
 pub fn Maze.inner_wall_count(self) -> Int { @inner_walls.count(is_present => is_present) }
-
-// Compares the inner walls of two mazes of one size, once this one is flipped.
-pub fn Maze.has_same_walls(self, other: Maze, flip: Flip) -> Bool {
-  claim result or walls_differ(self, other, flip)
-
-  for square in @squares() {
-    for side in Direction.all {
-      if @is_outer(Edge { square, side }) { continue }
-      image = @flipped(Edge { square, side }, flip)
-      if @has_wall(square, side) != other.has_wall(image.square, image.side) { return false }
-    }
-  }
-
-  true
-}
-
-fn Maze.flipped(self, edge: Edge, flip: Flip) -> Edge {
-  require @contains(edge.square)
-  claim flips_onto(flip, self, edge, result)
-
-  var image = edge
-  if flip is :left_to_right | :half_turn {
-    image.square.column = @width - 1 - edge.square.column
-    if edge.side is :left | :right { image.side = opposite(edge.side) }
-  }
-
-  if flip is :top_to_bottom | :half_turn {
-    image.square.row = @height - 1 - edge.square.row
-    if edge.side is :up | :down { image.side = opposite(edge.side) }
-  }
-
-  image
-}
-
-table opposite(direction: Direction) -> Direction {
-  :left  => :right
-  :right => :left
-  :up    => :down
-  :down  => :up
-}
 
 // Whether every square can be walked to from the exit.
 pub fn Maze.is_connected(self) -> Bool {

@@ -1,7 +1,3 @@
-import ./chase { Position }
-import ./drawn { drawn }
-import ./tabletop { Table }
-
 fn at(column: Coordinate, row: Coordinate) -> Square { Square { column, row } }
 
 fn walled_edges(maze: Maze) -> List<Edge> {
@@ -43,35 +39,4 @@ test "a pocket has three walls, and a fourth cuts it off" {
 
   maze.set_wall(Edge { square: corner, side: :up }, true)
   expect not maze.is_pocket(corner) and not maze.is_connected()
-}
-
-test "one inner wall tells two mazes apart, but an exit doesn't" (edge: Edge, flip: Flip) {
-  empty = Maze(max_side, max_side)
-  var maze = copy empty
-  if maze.is_outer(edge) { maze.move_exit(edge) } else { maze.set_wall(edge, true) }
-  expect maze.has_same_walls(empty, flip) == maze.is_outer(edge)
-  expect empty.has_same_walls(maze, flip) == maze.is_outer(edge)
-}
-
-fn with_one_wall(width: Side, height: Side, edge: Edge) -> (Maze, Table) {
-  var maze = Maze(width, height)
-  if not maze.is_outer(edge) { maze.set_wall(edge, true) }
-  (maze, drawn(maze, Position { reader: at(0, 0), slime: at(1, 1) }))
-}
-
-test "walls match under some flip just when their pictures do, so a quarter turn doesn't count" {
-  (width, height) = each((4, 4), (4, 5), (5, 4), (5, 5))
-  mazes = Maze(width, height).squares().flat_map(square => {
-    [Direction.right, Direction.down].map(side => with_one_wall(width, height, Edge {
-      square,
-      side,
-    }))
-  })
-
-  for (maze, picture) in mazes {
-    for (other, other_picture) in mazes {
-      expect Flip.all.any(flip => maze.has_same_walls(other, flip))
-        == picture.looks_like(other_picture)
-    }
-  }
 }
