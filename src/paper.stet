@@ -7,7 +7,15 @@ const height = 2790
 pub const margin = 130
 pub const inner_width = width - 2 * margin
 pub const center = width / 2
-const footer_y = height - 90
+
+// Every sheet has these three lines, and its body lies between the last two. The y of a line of
+// text is its baseline.
+const title_y = 190
+pub const subtitle_y = 258
+pub const footer_y = height - 90
+
+// From one line of ordinary type to the next.
+pub const line_spacing = 46
 
 // Only browsers are sure to show an isolated sheet, and this many print in seconds as they are.
 const max_plain_sheets = 30
@@ -25,8 +33,8 @@ pub fn points(size: F64) -> F64 { size * 72.0 / 254.0 }
 pub fn sheet(title: Str, subtitle: Str, body: Html, command: Str) -> Html {
   """
     <rect width="{width}" height="{height}" fill="white"/>
-    <text class="title centered" x="{center}" y="190">{title}</text>
-    <text class="centered" x="{center}" y="258">{subtitle}</text>
+    <text class="title centered" x="{center}" y="{title_y}">{title}</text>
+    <text class="centered" x="{center}" y="{subtitle_y}">{subtitle}</text>
     {body}
     <text class="footer centered" x="{center}" y="{footer_y}">{command}</text>
 
@@ -120,6 +128,9 @@ pub fn scale_to_fit(part: Frame, frame: Frame) -> F64 {
 // SVG doesn't wrap text, so the caller breaks the lines.
 pub fn paragraph(x: Int, y: Int, text: Str) -> Html {
   var lines: Html = ""
-  for at, line in text.lines() { lines.add("<text x='{x}' y='{y + 46 * at}'>{line}</text>\n") }
+  for at, line in text.lines() {
+    lines.add("<text x='{x}' y='{y + line_spacing * at}'>{line}</text>\n")
+  }
+
   lines
 }

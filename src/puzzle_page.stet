@@ -8,7 +8,30 @@ import ./paper { Frame, margin, paragraph }
 import ./puzzle { Puzzle }
 import ./recipe { Recipe }
 
+// Below the subtitle comes the maze's room, and then the rules, which run down to the footer. A
+// warning takes the top of that room, and leaves the rest to the maze.
+const maze_room = Frame {
+  x: margin,
+  y: paper.subtitle_y + 27,
+  width: paper.inner_width,
+  height: 1800,
+}
+
+const warning_y = maze_room.y + 37
+const warning_height = 60
+
+const below_warning = Frame {
+  ..maze_room,
+  y: maze_room.y + warning_height,
+  height: maze_room.height - warning_height,
+}
+
+const rules_y = maze_room.y + maze_room.height + 45
+
 pub const title = "Outwit the Slime"
+
+// Someone who knows the game won't read the rules again, so an unusual habit gets this line too.
+const warning = "Watch out: this slime goes up or down first!"
 
 const your_turn = """
   Step one square left, right, up or down, or pause where you are. Nobody can cross a wall.
@@ -48,44 +71,42 @@ fn habit_rules(habit: Habit) -> List<Rule> {
   }
 }
 
-const maze_frame = Frame { x: margin, y: 285, width: paper.inner_width, height: 1800 }
-
-// Someone who knows the game won't read the rules again. The maze gives up some room for this line.
-const warning = "Watch out: this slime goes up or down first!"
-const warning_height = 60
-
 pub fn draw(puzzle: Puzzle, recipe: Recipe) -> Text { paper.file(title, [sheet(puzzle, recipe)]) }
 
 pub fn sheet(puzzle: Puzzle, recipe: Recipe) -> Html {
-  body: Html = "{maze_with_warning(puzzle)}{rules(puzzle.maze.slime_habit, 2130)}"
   subtitle = "Put one coin on the smiling face, which is you, and one on the slime. Can you get out in {puzzle.key.size} turns?"
-  paper.sheet(title, subtitle, body, footer.for_maze(recipe))
+  paper.sheet(title, subtitle, body(puzzle), footer.for_maze(recipe))
 }
 
-fn maze_with_warning(puzzle: Puzzle) -> Html {
+fn body(puzzle: Puzzle) -> Html {
+  habit = puzzle.maze.slime_habit
+  match habit {
+    :sideways_first => "{maze_picture(puzzle, maze_room)}{rules(habit)}"
+    :up_or_down_first => "{warning_line()}{maze_picture(puzzle, below_warning)}{rules(habit)}"
+  }
+}
+
+fn warning_line() -> Html {
+  "<text class=\"heading centered for-slime\" x=\"{paper.center}\" y=\"{warning_y}\">{warning}</text>\n"
+}
+
+fn maze_picture(puzzle: Puzzle, frame: Frame) -> Html {
   drawing: Html =
     "{board.draw(puzzle.maze)}{board.exit_arrow(puzzle.maze.exit)}{board.coins(puzzle.start)}"
-  bounds = board.bounds(puzzle.maze)
-  if puzzle.maze.slime_habit is :sideways_first { return paper.fit(drawing, bounds, maze_frame) }
-
-  (y, height) = (maze_frame.y + warning_height, maze_frame.height - warning_height)
-  """
-    <text class="heading centered for-slime" x="{paper.center}" y="322">{warning}</text>
-    {paper.fit(drawing, bounds, Frame { ..maze_frame, y, height })}
-    """
+  paper.fit(drawing, board.bounds(puzzle.maze), frame)
 }
 
-fn rules(habit: Habit, top: Int) -> Html {
+fn rules(habit: Habit) -> Html {
   var cards: Html = ""
   for at, rule in habit_rules(habit) {
-    cards.add(card(at + 1, rule, habit, margin + 625 * at, top + 265))
+    cards.add(card(at + 1, rule, habit, margin + 625 * at, rules_y + 265))
   }
 
   """
-    <text class="heading for-reader" x="{margin}" y="{top}">Your turn</text>
-    {paragraph(margin, top + 50, your_turn)}
-    <text class="heading for-slime" x="{margin}" y="{top + 175}">The slime’s habit</text>
-    {paragraph(margin, top + 225, slimes_turn)}
+    <text class="heading for-reader" x="{margin}" y="{rules_y}">Your turn</text>
+    {paragraph(margin, rules_y + 50, your_turn)}
+    <text class="heading for-slime" x="{margin}" y="{rules_y + 175}">The slime’s habit</text>
+    {paragraph(margin, rules_y + 225, slimes_turn)}
     {cards}
     """
 }
