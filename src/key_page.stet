@@ -2,7 +2,7 @@
 import markup
 import ./board
 import ./footer
-import ./maze { Maze }
+import ./maze { Habit, Maze }
 import ./paper { Frame, margin }
 import ./puzzle { Puzzle }
 import ./recipe { Recipe }
@@ -10,10 +10,27 @@ import ./replay { Turn, replay }
 import ./stage_map { name_of }
 import ./stages
 
+// Below the subtitle comes the legend, then a line for any reminder, and then the panels' room,
+// which runs down to just above the footer.
+const legend_y = paper.subtitle_y + paper.line_spacing
+const reminder_y = legend_y + paper.line_spacing
+const room_top = reminder_y
+const room_bottom = paper.footer_y - 30
+
+// The panels fill their room but for this gap. It's above them if there's a reminder, and otherwise
+// below, so either habit's maps have the same size and the same sheets.
+const reminder_gap = 30
+
+const panels_frame = Frame {
+  x: margin,
+  y: room_top,
+  width: paper.inner_width,
+  height: room_bottom - room_top - reminder_gap,
+}
+
 const lines_width = 600
 const panel_gap = 40
 const line_height = 39
-const panels_frame = Frame { x: margin, y: 350, width: paper.inner_width, height: 2290 }
 
 // The most room that a map may take. Its panel is just as wide.
 data MapRoom { width: Int, height: Int }
@@ -39,6 +56,9 @@ const reminder = "The slime goes up or down first."
 
 data Panel { drawing: Html, width: Int, height: Int }
 
+// Panels in rows and columns. `bounds` is the part of the drawing that's fitted to `panels_frame`.
+data Grid { drawing: Html, bounds: Frame }
+
 pub fn draw(puzzle: Puzzle, recipe: Recipe) -> Text { paper.file(title, sheets(puzzle, recipe)) }
 
 pub fn sheets(puzzle: Puzzle, recipe: Recipe) -> List<Html> {
@@ -46,33 +66,34 @@ pub fn sheets(puzzle: Puzzle, recipe: Recipe) -> List<Html> {
 }
 
 fn draw_stages(maze: Maze, all_stages: [List<Turn>], recipe: Recipe) -> List<Html> {
-  heading: Html = "<text class='centered' x='{paper.center}' y='304'>{legend}</text>\n"
-  bodies = arrange(maze, all_stages).map(maps => Html.join([heading, with_reminder(maze, maps)]))
+  bodies = arrange(maze, all_stages).map(on_sheet => body(on_sheet, maze.slime_habit))
   turn_count = all_stages.sum(stage => stage.size) + 1  // The last is the step through the gap.
   subtitle = "The quickest escape takes {turn_count} turns. Read the maps from left to right."
-  paper.numbered(bodies.map(body => paper.sheet(title, subtitle, body, footer.for_maze(recipe))))
+  command = footer.for_maze(recipe)
+  paper.numbered(bodies.map(drawing => paper.sheet(title, subtitle, drawing, command)))
 }
 
-// The maps move down into the space above the footer, so they keep their size and their sheets.
-fn with_reminder(maze: Maze, maps: Html) -> Html {
-  if maze.slime_habit is :sideways_first { return maps }
-  """
-    <text class='centered for-slime' x='{paper.center}' y='350' font-weight='bold'>{reminder}</text>
-    <g transform='translate(0 30)'>
-    {maps}</g>
-    """
-}
-
-// Returns the panels of each sheet, drawn in place.
-fn arrange(maze: Maze, all_stages: [List<Turn>]) -> List<Html> {
-  whole = largest_grid(panels_for(maze, all_stages, compact))
-  if is_readable(maze, compact, whole.scale()) {
-    return [paper.fit(whole.drawing, whole.bounds, panels_frame)]
+fn body(on_sheet: Grid, habit: Habit) -> Html {
+  legend_line: Html = "<text class='centered' x='{paper.center}' y='{legend_y}'>{legend}</text>\n"
+  panels = paper.fit(on_sheet.drawing, on_sheet.bounds, panels_frame)
+  match habit {
+    :sideways_first => "{legend_line}{panels}"
+    :up_or_down_first => "{legend_line}{reminder_line()}{paper.lowered(panels, reminder_gap)}"
   }
+}
+
+fn reminder_line() -> Html {
+  "<text class='centered for-slime' x='{paper.center}' y='{reminder_y}' font-weight='bold'>{reminder}</text>\n"
+}
+
+// Returns the panels of each sheet.
+fn arrange(maze: Maze, all_stages: [List<Turn>]) -> List<Grid> {
+  whole = largest_grid(panels_for(maze, all_stages, compact))
+  if is_readable(maze, compact, whole.scale()) { return [whole] }
 
   unscaled = Frame { ..panels_frame, x: 0, y: 0 }
   panels = panels_for(maze, all_stages, roomy)
-  panels.chunks(4).map(four => paper.fit(grid(four, 2).drawing, unscaled, panels_frame))
+  panels.chunks(4).map(four => Grid { ..grid(four, 2), bounds: unscaled })
 }
 
 // Whether all of a panel's type is large enough on paper, once the panel is scaled by this much.
@@ -152,8 +173,6 @@ fn largest_grid(panels: [Panel]) -> Grid {
   grids = List.filled_by(panels.size, at => grid(panels, at + 1))
   grids.max_by(each_grid => each_grid.scale()) else panic("a key has at least one stage")
 }
-
-data Grid { drawing: Html, bounds: Frame }
 
 fn grid(panels: [Panel], columns: Int) -> Grid {
   column_width = panels[0].width + panel_gap

@@ -125,6 +125,10 @@ pub fn scale_to_fit(part: Frame, frame: Frame) -> F64 {
   min(F64(frame.width) / F64(part.width), F64(frame.height) / F64(part.height))
 }
 
+pub fn lowered(drawing: Html, distance: Int) -> Html {
+  "<g transform='translate(0 {distance})'>\n{drawing}</g>"
+}
+
 // SVG doesn't wrap text, so the caller breaks the lines.
 pub fn paragraph(x: Int, y: Int, text: Str) -> Html {
   var lines: Html = ""
